@@ -1,0 +1,30 @@
+// talkback --listen HOST:PORT
+//
+// A UDP intercom that gives everyone in a television studio a personal mix of the others.
+
+import cli
+import io
+import net
+import serving
+import tasks
+import ./server
+
+data Options is cli.Cli {
+  listen: net.Address,  // where clients send their datagrams
+}
+
+// The exit code is 2 for a bad setting, and 1 for any other failure.
+fn main() -> u8 {
+  options = cli.read<Options>("talkback") catch e { return cli.report(e) }
+  _serving = serving.begin()
+  socket = net.listen_udp(options.listen.host, options.listen.port)
+  Console.line("listening on {options.listen}")
+  was_told_to_stop = tasks.cancel_when(
+    () => {
+      server.run(socket)
+      tasks.is_canceled()
+    },
+    () => { _ = Signal.wait_for_term() },
+  )
+  if was_told_to_stop { 0 } else { io.report(1, "talkback: the socket failed") }
+}
