@@ -1,0 +1,21 @@
+// Frames of sound, and who they're from and for.
+
+// A frame is one tick of 16-bit mono audio at 48 kHz.
+pub const tick = 10ms
+pub const frame_size = 480
+pub type Samples = [i16; frame_size]
+
+pub const max_people = 128
+pub type PersonId = u8 where it < max_people
+
+pub const circuit_count = 32
+
+// Whether each circuit is in the set.
+pub type Circuits = [Bool; circuit_count]
+
+pub type Route = circuits(Circuits)
+
+pub data Frame { route: Route, samples: Samples }
+
+// One person's frame for the tick that's being mixed.
+pub data Voice { speaker: PersonId, frame: Frame }

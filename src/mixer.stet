@@ -1,0 +1,54 @@
+// Decides how loudly a listener hears each voice, and adds the voices up.
+import ./audio { Circuits, PersonId, Samples, Voice, circuit_count, frame_size }
+
+// A percentage of a voice's own level. At 0, the listener isn't subscribed to the circuit.
+pub type Volume = u8 where it <= 200
+pub type Volumes = [Volume; circuit_count]
+
+// What a voice's samples are multiplied by. It's a whole number so that sums are exact.
+type Gain = Int where 0 <= it <= 2 * unity_gain
+const unity_gain = 100
+
+pub type Ear { pub readonly owner: PersonId, volumes: Volumes = [0; circuit_count] }
+
+pub fn Ear.new(owner: PersonId) -> Ear { Ear { owner } }
+
+pub fn Ear.subscribe(edit self, volumes: Volumes) { @volumes = volumes }
+
+// A voice that's on several circuits is heard once, at the loudest of their volumes.
+fn Ear.loudest_volume(self, circuits: Circuits) -> Volume {
+  var loudest: Volume = 0
+  for circuit in 0..circuit_count {
+    if circuits[circuit] { loudest = max(loudest, @volumes[circuit]) }
+  }
+
+  loudest
+}
+
+fn Ear.gain(self, voice: Voice) -> Gain {
+  if voice.speaker == @owner { return 0 }
+  match voice.frame.route {
+    :circuits(circuits) => @loudest_volume(circuits)
+  }
+}
+
+pub fn Ear.mix(self, voices: [Voice]) -> Samples {
+  require voices.size <= audio.max_people
+
+  var totals = [0; frame_size]
+  for voice in voices {
+    gain = @gain(voice)
+    if gain == 0 { continue }
+    for i in 0..frame_size { totals[i] += gain * voice.frame.samples[i] }
+  }
+
+  var samples: Samples = [0; frame_size]
+  for i in 0..frame_size { samples[i] = to_sample(totals[i]) }
+  samples
+}
+
+// This is the only place where sound is rounded or clamped.
+fn to_sample(total: Int) -> i16 {
+  nearest = (total + unity_gain / 2).floor_div(unity_gain)
+  i16(nearest.clamp(i16.min_value(), i16.max_value()))
+}
