@@ -13,7 +13,9 @@ pub const circuit_count = 32
 // Whether each circuit is in the set.
 pub type Circuits = [Bool; circuit_count]
 
-pub type Route = circuits(Circuits)
+// Every frame carries its own route. If a separate message switched a producer to private, losing
+// it or receiving it late would put private words on air.
+pub type Route = circuits(Circuits) | private(host: PersonId)
 
 pub data Frame { route: Route, samples: Samples }
 

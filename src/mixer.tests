@@ -10,8 +10,8 @@ fn voice(speaker: PersonId, route: Route, level: i16) -> Voice {
   Voice { speaker, frame: steady(route, level) }
 }
 
-fn anns_ear(first_volumes: [Volume]) -> Ear {
-  var ear = Ear(ann)
+fn anns_ear(first_volumes: [Volume], role: Role = :host) -> Ear {
+  var ear = Ear(ann, role)
   ear.subscribe(volumes(first_volumes))
   ear
 }
@@ -21,6 +21,11 @@ fn Ear.level(self, voices: [Voice]) -> i16 {
   samples = @mix(voices)
   expect samples == [samples[0]; frame_size]
   samples[0]
+}
+
+fn Ear.next_level(edit self, voices: [Voice]) -> i16 {
+  @update_ducking(voices)
+  @level(voices)
 }
 
 // What Ann hears when a different person talks at each of these levels.
@@ -55,4 +60,28 @@ test "a sum is rounded once, to the nearest sample, with halves going up" {
   expect sum_at(10, [1; 10]) == 1
   expect sum_at(49, [1]) == 0 and sum_at(50, [1]) == 1
   expect sum_at(50, [-1]) == 0 and sum_at(51, [-1]) == -1
+}
+
+test "private talkback lowers everything else, until 250 ms after its last frame began" {
+  var ear = anns_ear([80])
+  guest = voice(gus, on([0]), 1000)
+  expect ear.next_level([guest]) == 800
+  expect ear.next_level([guest, voice(pat, :private(ann), 5000)]) == 5200
+  for _ in 0..24 { expect ear.next_level([guest]) == 200 }
+  expect ear.next_level([guest]) == 800
+}
+
+test "two producers who talk to one host are both heard in full, with no subscription" {
+  var ear = anns_ear([])
+  expect ear.next_level([voice(pat, :private(ann), 500), voice(bob, :private(ann), 30)]) == 530
+}
+
+test "private talkback to someone else changes nothing" {
+  var ear = anns_ear([100], each(Role.all))
+  expect ear.next_level([voice(gus, on([0]), 1000), voice(pat, :private(bob), 5000)]) == 1000
+}
+
+test "only a host hears private talkback, even if it's addressed to the broadcast" {
+  var ear = anns_ear([100], each(Role.broadcast, Role.guest, Role.producer))
+  expect ear.next_level([voice(gus, on([0]), 1000), voice(pat, :private(ann), 5000)]) == 1000
 }
