@@ -1,0 +1,49 @@
+// A jitter buffer, which turns one speaker's numbered frames into one frame for each tick, however
+// the network loses, repeats, reorders or delays them.
+import ./audio { Frame }
+
+// How many ticks the first frame is held, so that those after it can be that much later.
+const delay = 2
+
+// The most frames that can wait, which limits how far behind a voice can fall.
+const window = 8
+
+pub type Buffer {
+  waiting: Map<Int, Frame> = Map(),
+  playhead: Int? = none,  // the number that's due at the next tick, or none during a pause
+  newest_received: Int = -1,
+  last_played: Int = -1,
+}
+
+pub fn Buffer.new() -> Buffer { Buffer {} }
+
+fn Buffer.is_on_schedule(self, number: Size) -> Bool {
+  @playhead is some(due) and due <= number < due + window
+}
+
+pub fn Buffer.add(edit self, number: Size, frame: Frame) {
+  if number <= @last_played or @waiting.has(number) { return }
+  if not @is_on_schedule(number) {
+    if number <= @newest_received { return }
+
+    // Even the newest frame is off schedule, so the speaker has paused, the network has stalled or
+    // the clocks have drifted. Dropping it could leave the speaker unheard for good.
+    restart_at = number - delay
+    @playhead = restart_at
+    @waiting.retain((other, _) => other >= restart_at)
+  }
+
+  @waiting[number] = frame
+  @newest_received = max(@newest_received, number)
+}
+
+// Moves on by one tick, and returns its frame, or none for silence.
+pub fn Buffer.play(edit self) -> Frame? {
+  due = try @playhead
+  has_paused = due >= @newest_received + window
+  @playhead = if has_paused { none } else { due + 1 }
+
+  frame = try @waiting.swap_remove(due)
+  @last_played = due
+  frame
+}
