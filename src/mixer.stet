@@ -1,4 +1,5 @@
 // Decides how loudly a listener hears each voice, and adds the voices up.
+import json { Json }
 import ./audio { Circuits, PersonId, Samples, Voice, circuit_count, frame_size }
 
 // A percentage of a voice's own level. At 0, the listener isn't subscribed to the circuit.
@@ -17,6 +18,7 @@ const unity_gain = 100 * 100
 
 // :broadcast is the feed that goes to air. It listens as a person does, but never talks.
 pub type Role = host | guest | producer | broadcast
+pub Role is Json
 
 pub type Ear {
   pub readonly owner: PersonId,

@@ -1,16 +1,19 @@
 // Reads and writes datagrams. Each begins with "TB", the protocol's version and a byte for its
 // kind.
 import cursor { Cursor }
+import ./audio { PersonId }
 import ./cookie
+import ./studio { Refusal, Session, session_key_size }
 
 const prefix: [u8; 3] = ['T', 'B', 1]
 
 // The most that UDP carries in one Ethernet frame. Every datagram of the protocol is smaller.
 pub const max_datagram_size = 1472
 
-pub type Request = | hello
+pub type Request = hello | join(cookie: List<u8>, token: Text) | command(Session, Command)
+pub type Command = keep_alive | leave
 
-pub type Reply = | cookie(List<u8>)
+pub type Reply = cookie(List<u8>) | welcome(Session) | refused(Refusal)
 
 type Malformed {}
 
@@ -28,8 +31,21 @@ fn read_request(edit fields: Cursor) -> Request {
       _ = fields.bytes(cookie.size)
       :hello
     }
+    0x02 => {
+      given_cookie = fields.bytes(cookie.size)
+      token = fields.bytes(fields.remaining()).utf8() else fail Malformed {}
+      :join(given_cookie, token)
+    }
+    0x03 => :command(read_session(edit fields), :keep_alive)
+    0x04 => :command(read_session(edit fields), :leave)
     else => fail Malformed {}
   }
+}
+
+fn read_person(edit fields: Cursor) -> PersonId { PersonId.of(fields.u8()) else fail Malformed {} }
+
+fn read_session(edit fields: Cursor) -> Session {
+  Session { person: read_person(edit fields), key: copy fields.bytes(session_key_size) }
 }
 
 pub fn encode(reply: Reply) -> List<u8> {
@@ -39,7 +55,17 @@ pub fn encode(reply: Reply) -> List<u8> {
       datagram.push(0x81)
       datagram.extend(bytes)
     }
+    :welcome(session) => {
+      datagram.push(0x82)
+      put_session(edit datagram, session)
+    }
+    :refused(refusal) => datagram.extend([0xff, refusal.code])
   }
 
   datagram
+}
+
+fn put_session(edit datagram: List<u8>, session: Session) {
+  datagram.push(session.person)
+  datagram.extend(session.key)
 }

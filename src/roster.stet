@@ -1,0 +1,36 @@
+// The studio file, which says who may join and which circuits are on air.
+import json { Json }
+import settings
+import ./audio { PersonId, circuit_count }
+import ./mixer { Role }
+
+type CircuitId = u8 where it < circuit_count
+
+pub data Person is Json { id: PersonId, name: Text, role: Role }
+pub data Roster is Json { people: List<Person>, on_air: List<CircuitId> }
+
+// `token_owners` are the names that have tokens, each of which has to be in the file.
+pub fn load(file: Path, token_owners: [Text]) -> Roster {
+  roster = settings.json_file<Roster>(file)
+  var ids = Set<PersonId>(), names = Set<Text>()
+  for person in roster.people {
+    if not ids.add(person.id) {
+      fail settings.invalid("--studio", "has two people with the id {person.id}")
+    }
+
+    if not names.add(person.name) {
+      fail settings.invalid("--studio", "has two people called {person.name}")
+    }
+  }
+
+  if not token_owners.all(name => names.has(name)) {
+    // The name isn't shown, since it could be a token that was written on the wrong side.
+    fail settings.invalid("TOKENS", "has a name that isn't in the studio file")
+  }
+
+  roster
+}
+
+pub fn Roster.person_named(self, name: Str) -> read Person? {
+  @people.first_where(person => person.name == name)
+}
