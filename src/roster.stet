@@ -2,7 +2,7 @@
 import json { Json }
 import settings
 import ./audio { PersonId, circuit_count }
-import ./mixer { Role }
+import ./mixer { Role, Volumes }
 
 type CircuitId = u8 where it < circuit_count
 
@@ -33,4 +33,11 @@ pub fn load(file: Path, token_owners: [Text]) -> Roster {
 
 pub fn Roster.person_named(self, name: Str) -> read Person? {
   @people.first_where(person => person.name == name)
+}
+
+// The broadcast carries the circuits that are on air at full volume, and no others.
+pub fn Roster.broadcast_volumes(self) -> Volumes {
+  var volumes: Volumes = [0; circuit_count]
+  for circuit in @on_air { volumes[circuit] = 100 }
+  volumes
 }

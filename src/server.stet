@@ -25,7 +25,7 @@ pub fn run(socket: net.Socket, roster: Roster, tokens: config.Tokens) {
     started_at: Clock.monotonic(),
     roster,
     tokens,
-    studio: Studio(),
+    studio: Studio(roster.broadcast_volumes()),
   }
 
   loop {

@@ -1,6 +1,9 @@
-// Who has joined, and what each of them may do. Nothing here waits or uses the network.
+// Who has joined, what each of them may do, and what each hears. Nothing here waits or uses the
+// network.
 import sha256
-import ./audio { PersonId }
+import ./audio { Frame, PersonId, Route, Samples, Voice }
+import ./jitter
+import ./mixer { Ear, Role, Volumes }
 import ./roster { Person }
 
 // A client shows this in every request after it has joined.
@@ -14,18 +17,34 @@ pub table Refusal | code: u8 {
   bad_token       | 2
   try_later       | 3
   no_session      | 4
+  not_allowed     | 5
+  no_such_host    | 6
 }
 
 // Where a person joined from. `hello_at` is when their cookie was issued, which tells a repeated
 // or delayed join from a new one.
 pub data Login<Address> { address: Address, hello_at: Duration }
 
-type Member<Address> { login: Login<Address>, key: SessionKey }
+type Member<Address> {
+  login: Login<Address>,
+  key: SessionKey,
+  ear: Ear,
+  subscription_revision: Size? = none,
+  frames: jitter.Buffer = jitter.Buffer(),
+}
+
+// One tick of sound for one member.
+pub data Mix<Address> { address: Address, session: Session, samples: Samples }
 
 // The server's addresses are net.Peers, which tests can't make.
-pub type Studio<Address> { members: Map<PersonId, Member<Address>> = Map() }
+pub type Studio<Address> {
+  broadcast_volumes: Volumes,
+  members: Map<PersonId, Member<Address>> = Map(),
+}
 
-pub fn Studio.new<Address>() -> Studio<Address> { Studio {} }
+pub fn Studio.new<Address>(broadcast_volumes: Volumes) -> Studio<Address> {
+  Studio { broadcast_volumes }
+}
 
 // Starts a session, which replaces any other of this person's or at this address. So a device that
 // rejoins as the broadcast isn't still sent a host's private talkback.
@@ -44,8 +63,10 @@ pub fn Studio.join<Address: Equal + Plain>(
     if is_replaced and member.login.hello_at >= login.hello_at { fail Refusal.bad_cookie }
   }
 
+  var ear = Ear(person.id, person.role)
+  if person.role == :broadcast { ear.subscribe(@broadcast_volumes) }
   @members.retain((_, member) => member.login.address != login.address)
-  @members[person.id] = Member { login, key }
+  @members[person.id] = Member { login, key, ear }
   Session { person: person.id, key }
 }
 
@@ -61,3 +82,59 @@ pub fn Studio.authenticate<Address: Equal>(self, session: Session, sender: Addre
 }
 
 pub fn Studio.leave(edit self, caller: Caller) { _ = @members.swap_remove(caller.id) }
+
+fn Studio.member<Address>(self, caller: Caller) -> edit Member<Address> {
+  @members.get(caller.id) else panic("a Caller is used before anyone else can leave or join")
+}
+
+// Replaces all of the caller's volumes, unless a later revision has overtaken this one. Returns the
+// revision that's now in force.
+pub fn Studio.subscribe(edit self, caller: Caller, revision: Size, volumes: Volumes) -> Size {
+  edit member = @member(caller)
+  if member.ear.role == :broadcast { fail Refusal.not_allowed }
+  if member.subscription_revision is some(current) and current >= revision { return current }
+
+  member.ear.subscribe(volumes)
+  member.subscription_revision = revision
+  revision
+}
+
+table may_talk(role: Role, route: Route) -> Bool {
+  :producer       | _            => true
+  :host or :guest | :circuits(_) => true
+  _               | _            => false
+}
+
+// Queues a frame. A private one that can't be delivered is refused, so that the producer knows.
+pub fn Studio.talk(edit self, caller: Caller, number: Size, frame: Frame) {
+  if not may_talk(@member(caller).ear.role, frame.route) { fail Refusal.not_allowed }
+  if frame.route is :private(host) and @members.get(host)?.ear.role != :host {
+    fail Refusal.no_such_host
+  }
+
+  @member(caller).frames.add(number, frame)
+}
+
+// Plays everyone's next frame, and returns a mix for every member.
+pub fn Studio.tick<Address: Plain>(edit self) -> List<Mix<Address>> {
+  voices = @play_frames()
+  for _, edit member in @members { member.ear.update_ducking(voices) }
+  @mixes(voices)
+}
+
+fn Studio.play_frames(edit self) -> List<Voice> {
+  var voices = List<Voice>()
+  for speaker, edit member in @members {
+    if member.frames.play() is some(frame) { voices.push(Voice { speaker, frame }) }
+  }
+
+  voices
+}
+
+fn Studio.mixes<Address: Plain>(self, voices: [Voice]) -> List<Mix<Address>> {
+  @members.map((person, member) => Mix {
+    address: member.login.address,
+    session: Session { person, key: member.key },
+    samples: member.ear.mix(voices),
+  })
+}
