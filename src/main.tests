@@ -1,6 +1,9 @@
 // These tests run the real main on a simulated network and clock. They build and read datagrams
 // without src/wire.stet, so that they notice a change to the protocol.
-import server/scenarios { checkpoint, run_command, send_sigterm, udp_connect_to, wait, write_bytes }
+import net
+import sim
+import tasks
+import server/scenarios { checkpoint, main_host, run_command, send_sigterm, wait }
 
 with scenarios
 
@@ -35,10 +38,32 @@ fn with_server(scenario: fn()) {
 
 fn packet(kind: u8, body: [u8]) -> List<u8> { concat(["TB", [1, kind], body]) }
 
-// Sends a datagram, unless it's empty, and returns the next one that arrives within 100 ms.
-fn exchange(device: Str, datagram: [u8]) -> List<u8> {
-  udp_connect_to(device, 8090)
-  write_bytes(device, datagram, 100ms).bytes()
+fn is_mix(datagram: [u8]) -> Bool { datagram.starts_with(packet(0x84, [])) }
+
+// Devices are plain sockets. A scene's `write_bytes` takes 10 ms, so it would fall behind the
+// mixes.
+fn new_device() -> net.Socket {
+  :ok(device) = Udp.connect("127.0.0.1", 8090) else panic("no socket")
+  device
+}
+
+fn send(device: net.Socket, datagram: [u8]) { expect Udp.write(device, datagram) is :sent }
+
+// Returns the next datagram, or an empty one if none arrives in time.
+fn receive(device: net.Socket, limit: Duration) -> List<u8> {
+  var datagram = List<u8>()
+  _ = tasks.limit_waits(limit, () => Udp.receive(device, edit datagram, 2000))
+  datagram
+}
+
+// Sends a datagram, and returns the reply that arrives within 100 ms, if any. Mixes are skipped.
+fn exchange(device: net.Socket, datagram: [u8]) -> List<u8> {
+  send(device, datagram)
+  deadline = Clock.monotonic() + 100ms
+  loop {
+    reply = receive(device, deadline - Clock.monotonic())
+    if not is_mix(reply) { return reply }
+  }
 }
 
 fn hello() -> List<u8> { packet(0x01, [0; 40]) }
@@ -46,45 +71,107 @@ fn hello() -> List<u8> { packet(0x01, [0; 40]) }
 fn refusal(code: u8) -> List<u8> { packet(0xff, [code]) }
 
 // Says hello, and returns the join request that would follow.
-fn join_request(device: Str, token: Str) -> List<u8> {
+fn join_request(device: net.Socket, token: Str) -> List<u8> {
   packet(0x02, concat([exchange(device, hello())[4..], token]))
 }
 
-type Client { device: Text, session: List<u8> }
+type Client { device: net.Socket, session: List<u8> }
 
-fn join_from(device: Str, name: Str) -> Client {
+fn join_from(take device: net.Socket, name: Str) -> Client {
   welcome = exchange(device, join_request(device, token_of(name)))
   expect welcome.starts_with(packet(0x82, [])) and welcome.size == 21
   Client { device, session: welcome[4..] }
 }
 
-fn join(name: Str) -> Client { join_from(name, name) }
+fn join(name: Str) -> Client { join_from(new_device(), name) }
 
 fn Client.request(self, kind: u8, body: [u8] = []) -> List<u8> {
   exchange(@device, packet(kind, concat([@session, body])))
 }
 
 // Sends a keep-alive, which is only answered if the session is over.
-fn Client.is_joined(self) -> Bool {
-  reply = @request(0x03)
+fn accepts_session(device: net.Socket, session: [u8]) -> Bool {
+  reply = exchange(device, packet(0x03, session))
   expect reply.is_empty() or reply == refusal(4)
   reply.is_empty()
 }
 
+fn Client.is_joined(self) -> Bool { accepts_session(@device, @session) }
+
+fn Client.subscribe(self, revision: u64, first_volumes: [u8]) -> List<u8> {
+  others = List.filled(32 - first_volumes.size, u8(0))
+  @request(0x05, concat([revision.be_bytes(), first_volumes, others]))
+}
+
+fn subscribed(revision: u64) -> List<u8> { packet(0x83, revision.be_bytes()) }
+
+fn join_and_subscribe(name: Str, first_volumes: [u8]) -> Client {
+  client = join(name)
+  expect client.subscribe(0, first_volumes) == subscribed(0)
+  client
+}
+
+fn steady(level: i16) -> List<u8> { List.filled_by(960, i => u16.wrap(level).be_bytes()[i % 2]) }
+
+fn Client.frame(self, number: Int, circuits: u32, level: i16) -> List<u8> {
+  packet(0x06, concat([@session, u64(number).be_bytes(), circuits.be_bytes(), steady(level)]))
+}
+
+fn Client.private_frame(self, number: Int, host: u8, level: i16) -> List<u8> {
+  packet(0x07, concat([@session, u64(number).be_bytes(), [host], steady(level)]))
+}
+
+fn Client.skip_mixes(self) {
+  while is_mix(receive(@device, 1ms)) {}
+}
+
+// Sends a datagram, unless it's empty, and returns the next mix's tick and level.
+fn Client.next_mix(self, datagram: [u8] = []) -> (Int, i16) {
+  if not datagram.is_empty() { send(@device, datagram) }
+  mix = receive(@device, 10s)
+  expect mix.starts_with(packet(0x84, @session))
+  level = i16.wrap(mix.be16(29) else panic("the mix is too short"))
+  expect mix[29..] == steady(level)
+  (Int(mix.be64(21) else panic("the mix is too short")), level)
+}
+
+// Sends one datagram on each tick while they last, and returns the levels of the next 40 mixes.
+fn Client.converse(self, datagrams: [List<u8>]) -> List<i16> {
+  List.filled_by(40, i => @next_mix(datagrams.get(i) else []).1)
+}
+
+type Part { client: read Client, datagrams: List<List<u8>> }
+
+fn Client.sends(self, take datagrams: List<List<u8>>) -> Part { Part { client: self, datagrams } }
+
+fn Client.listens(self) -> Part { @sends([]) }
+
+// Has all of the clients converse at once, starting on the same tick. Returns what each one heard,
+// in which "500x3" is three mixes at the level 500.
+fn rehearse(parts: [Part]) -> List<Text> {
+  parts[0].client.skip_mixes()
+  _ = parts[0].client.next_mix()
+  tasks.map(parts, part => {
+    part.client.skip_mixes()
+    levels = part.client.converse(part.datagrams)
+    levels.chunks_by(level => level).map(run => "{run[0]}x{run.size}").join(" ")
+  })
+}
+
 test "a hello gets a cookie that's no larger than it" {
   with_server(() => {
-    reply = exchange("ann", hello())
+    reply = exchange(new_device(), hello())
     expect reply.starts_with(packet(0x81, [])) and reply.size == hello().size
   })
 }
 
 test "a datagram that isn't a request gets no reply" {
   with_server(() => {
-    expect exchange("ann", packet(0x01, [0; 39])).is_empty()
-    expect exchange("ann", packet(0x01, [0; 41])).is_empty()
-    expect exchange("ann", packet(0x01, [0; 5000])).is_empty()
-    expect exchange("ann", packet(0x81, [0; 40])).is_empty()
-    expect exchange("ann", "GET / HTTP/1.1").is_empty()
+    expect exchange(new_device(), packet(0x01, [0; 39])).is_empty()
+    expect exchange(new_device(), packet(0x01, [0; 41])).is_empty()
+    expect exchange(new_device(), packet(0x01, [0; 5000])).is_empty()
+    expect exchange(new_device(), packet(0x81, [0; 40])).is_empty()
+    expect exchange(new_device(), "GET / HTTP/1.1").is_empty()
   })
 }
 
@@ -107,13 +194,15 @@ test "a person joins with their token, and stays until they leave" {
 
 test "a join needs the right token, and a fresh cookie for its own address" {
   with_server(() => {
-    expect exchange("eve", join_request("eve", token_of("eve"))) == refusal(2)
-    expect exchange("eve", join_request("eve", "")) == refusal(2)
+    ann = new_device()
+    eve = new_device()
+    expect exchange(eve, join_request(eve, token_of("eve"))) == refusal(2)
+    expect exchange(eve, join_request(eve, "")) == refusal(2)
 
-    request = join_request("ann", token_of("ann"))
-    expect exchange("eve", request) == refusal(1)
+    request = join_request(ann, token_of("ann"))
+    expect exchange(eve, request) == refusal(1)
     wait(11s)
-    expect exchange("ann", request) == refusal(1)
+    expect exchange(ann, request) == refusal(1)
   })
 }
 
@@ -121,33 +210,34 @@ test "a session works only from its address, with its key, for its person" {
   with_server(() => {
     ann = join("ann")
     pat = join("pat")
-    expect not Client { ..ann, device: "eve" }.is_joined()
-    expect not Client { ..ann, session: concat([[1], pat.session[1..]]) }.is_joined()
-    expect not Client { ..ann, session: concat([[4], ann.session[1..]]) }.is_joined()
+    expect not accepts_session(new_device(), ann.session)
+    expect not accepts_session(ann.device, concat([[1], pat.session[1..]]))
+    expect not accepts_session(ann.device, concat([[4], ann.session[1..]]))
     expect ann.is_joined() and pat.is_joined()
   })
 }
 
 test "a repeated join gets the same session, and a delayed one can't replace a newer session" {
   with_server(() => {
-    request = join_request("ann", token_of("ann"))
-    welcome = exchange("ann", request)
-    expect exchange("ann", request) == welcome
+    ann = new_device()
+    request = join_request(ann, token_of("ann"))
+    welcome = exchange(ann, request)
+    expect exchange(ann, request) == welcome
 
     wait(1s)
-    spare = join_from("spare", "ann")
-    expect exchange("ann", request) == refusal(1)
+    spare = join("ann")
+    expect exchange(ann, request) == refusal(1)
     expect spare.is_joined()
-    expect not Client { device: "ann", session: welcome[4..] }.is_joined()
+    expect not accepts_session(ann, welcome[4..])
   })
 }
 
 test "a device that joins as someone else loses its old session" {
   with_server(() => {
-    ann = join_from("rack", "ann")
+    Client { device, session: anns_session } = join("ann")
     wait(1s)
-    air = join_from("rack", "air")
-    expect air.is_joined() and not ann.is_joined()
+    air = join_from(device, "air")
+    expect air.is_joined() and not accepts_session(air.device, anns_session)
   })
 }
 
@@ -164,5 +254,97 @@ test "the server doesn't start with a mistake in the studio file" {
   scenarios.run(main, autostart: false, files: [("studio.json", file)], () => {
     outcome = run_command("{tokens_setting()} --listen 127.0.0.1:8090 --studio studio.json")
     expect outcome.exit_code == 2 and outcome.stderr.contains(complaint)
+  })
+}
+
+test "everyone talks at once, and each hears only the others" {
+  with_server(() => {
+    air = join("air")
+    ann = join_and_subscribe("ann", [100, 100])
+    bob = join_and_subscribe("bob", [50, 100])
+    gus = join_and_subscribe("gus", [100])
+    pat = join_and_subscribe("pat", [0, 200])
+    heard = simulate(only: [], () => {
+      // The order of the clients varies, but not the tick that they start on.
+      sim.set_max_delay(0s)
+      rehearse([
+        air.listens(),
+        ann.sends(List.filled_by(30, i => ann.frame(i, 0b11, 1000))),
+        bob.listens(),
+        gus.sends(List.filled_by(30, i => gus.frame(500 + i, 0b01, 200))),
+        pat.sends(List.filled_by(3, i => pat.private_frame(i, 1, 7000))),
+      ])
+    })
+
+    expect heard[0] == "0x2 1200x30 0x8"
+    expect heard[1] == "0x2 7050x3 50x24 200x3 0x8"
+    expect heard[2] == "0x2 1100x30 0x8"
+    expect heard[3] == "0x2 1000x30 0x8"
+    expect heard[4] == "0x2 2000x30 0x8"
+  })
+}
+
+test "private frames stay off the air when they're reordered with on-air ones" {
+  with_server(() => {
+    air = join("air")
+    ann = join("ann")
+    pat = join("pat")
+    private = pat.private_frame(1, 1, -9)
+    datagrams: List<List<u8>> = [pat.frame(0, 1, 10), pat.frame(2, 1, 12), private, private]
+    heard = rehearse([air.listens(), ann.listens(), pat.sends(datagrams)])
+    expect heard == ["0x2 10x1 0x1 12x1 0x35", "0x3 -9x1 0x36", "0x40"]
+  })
+}
+
+test "a missing frame is silence for that voice alone, and loud voices are clamped" {
+  with_server(() => {
+    air = join("air")
+    ann = join("ann")
+    gus = join("gus")
+    heard = rehearse([
+      air.listens(),
+      ann.sends(List.filled_by(3, i => ann.frame(i, 1, 30_000))),
+      gus.sends([gus.frame(0, 1, 20_000), [], gus.frame(2, 1, 20_000)]),
+    ])
+    expect heard[0] == "0x2 32767x1 30000x1 32767x1 0x35"
+  })
+}
+
+test "a subscription that was overtaken doesn't undo a later one" {
+  with_server(() => {
+    ann = join("ann")
+    gus = join("gus")
+    expect ann.subscribe(2, concat([List.filled(31, u8(0)), [50]])) == subscribed(2)
+    expect ann.subscribe(1, [100; 32]) == subscribed(2)
+    expect ann.subscribe(3, [201]).is_empty()
+    expect rehearse([ann.listens(), gus.sends([gus.frame(0, 1 << 31, 80)])])[0] == "0x2 40x1 0x37"
+  })
+}
+
+test "only a producer talks privately, only to a host who's there, and the broadcast only listens" {
+  with_server(() => {
+    air = join("air")
+    _ann = join("ann")
+    gus = join("gus")
+    pat = join("pat")
+    expect exchange(gus.device, gus.private_frame(0, 1, 5)) == refusal(5)
+    expect exchange(air.device, air.frame(0, 1, 5)) == refusal(5)
+    expect air.subscribe(0, [100, 100]) == refusal(5)
+    for person in [u8(0), 2, 3, 4, 127] {
+      expect exchange(pat.device, pat.private_frame(0, person, 5)) == refusal(6)
+    }
+  })
+}
+
+test "ticks catch up after a short stall, and are skipped after a long one" {
+  with_server(() => {
+    air = join("air")
+    air.skip_mixes()
+    (first, _) = air.next_mix()
+    main_host().pause(45ms)
+    for later in 1..=10 { expect air.next_mix().0 == first + later }
+
+    main_host().pause(1s)
+    expect air.next_mix().0 == first + 110
   })
 }

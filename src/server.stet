@@ -1,12 +1,22 @@
-// The server's loop. One task owns all of the state, and answers each datagram in turn.
+// The server's loop. One task owns all of the state. It answers datagrams until a tick is due, and
+// then sends everyone their mix.
 import net
 import sockets { Datagrams }
+import tasks
 import server/auth_throttle
 import server/config
+import ./audio
 import ./cookie
 import ./roster { Person, Roster }
 import ./studio { Caller, Login, Refusal, Session, Studio, session_key_size }
 import ./wire { Command, Reply, Request }
+
+const max_late_ticks = 5
+
+// The most datagrams to read once a tick is due, so that a flood can't put the tick off forever.
+const max_backlog = audio.max_people * max_late_ticks
+
+type SocketFailed {}
 
 type Server {
   socket: read net.Socket,
@@ -28,17 +38,56 @@ pub fn run(socket: net.Socket, roster: Roster, tokens: config.Tokens) {
     studio: Studio(roster.broadcast_volumes()),
   }
 
-  loop {
+  var tick: Size = 0
+  while tasks.yield_now() {
+    server.receive_until((tick + 1) * audio.tick) catch SocketFailed(_) { return }
+    server.receive_backlog()
+    tick = next_tick(tick, server.uptime())
+    server.send_mixes(tick)
+  }
+}
+
+// After a short stall, the missed ticks run at once. After a long one they're skipped, since their
+// mixes would be too late to play.
+fn next_tick(finished: Size, now: Duration) -> Size {
+  current = now / audio.tick
+  if current - finished > max_late_ticks { current } else { finished + 1 }
+}
+
+expect next_tick(100, 1001ms) == 101
+expect next_tick(100, 1059ms) == 101
+expect next_tick(100, 1060ms) == 106
+
+fn Server.uptime(self) -> Duration { Clock.monotonic() - @started_at }
+
+fn Server.receive_until(edit self, deadline: Duration) {
+  while @uptime() < deadline {
     var datagram = List<u8>()
-    match Udp.receive(server.socket, edit datagram, wire.max_datagram_size) {
-      :ok(_, sender) => server.handle(sender, datagram)
-      :refused | :timed_out => {}
-      :closed | :canceled | :malformed => return
+    outcome = tasks.limit_waits(deadline - @uptime(), () => {
+      Udp.receive(@socket, edit datagram, wire.max_datagram_size)
+    })
+
+    match outcome {
+      :ok(_, sender) => @handle(sender, datagram)
+      :refused => {}
+      :timed_out | :canceled => return
+      :closed | :malformed => fail SocketFailed {}
     }
   }
 }
 
-fn Server.uptime(self) -> Duration { Clock.monotonic() - @started_at }
+// Frames that arrived in time mustn't count as missing because the server itself was late.
+fn Server.receive_backlog(edit self) {
+  for _ in 0..max_backlog {
+    var datagram = List<u8>()
+    :ok(_, sender) = Udp.receive_now(@socket, edit datagram, wire.max_datagram_size) else return
+    @handle(sender, datagram)
+  }
+}
+
+fn Server.send_mixes(edit self, tick: Size) {
+  for mix in @studio.tick() { @send(mix.address, :mix(mix.session, tick, mix.samples)) }
+}
 
 fn Server.handle(edit self, sender: net.Peer, datagram: [u8]) {
   // Only requests get a reply. Two servers that refused each other's refusals would never stop.
@@ -78,6 +127,9 @@ fn Server.owner_of(self, token: Str, sender: net.Peer) -> Person {
 fn Server.obey(edit self, caller: Caller, command: Command) -> Reply? {
   match command {
     :keep_alive => {}
+    :subscribe(revision, volumes) =>
+      return :subscribed(@studio.subscribe(caller, revision, volumes))
+    :talk(number, frame) => @studio.talk(caller, number, frame)
     :leave => {
       @studio.leave(caller)
       Log.line("person {caller.id} left")
@@ -87,9 +139,11 @@ fn Server.obey(edit self, caller: Caller, command: Command) -> Reply? {
   none
 }
 
-// A datagram that can't be sent is lost like any other, which clients already allow for.
+// A datagram that can't be sent is lost like any other, which clients already allow for. Waiting
+// long for room would hold up everyone's sound.
 fn Server.send(self, receiver: net.Peer, reply: Reply) {
-  _ = Udp.reply(@socket, receiver, wire.encode(reply))
+  datagram = wire.encode(reply)
+  _ = tasks.limit_waits(audio.tick, () => Udp.reply(@socket, receiver, datagram))
 }
 
 fn address_of(peer: net.Peer) -> Text {
