@@ -3,7 +3,7 @@
 import net
 import sim
 import tasks
-import server/scenarios { checkpoint, main_host, run_command, send_sigterm, wait }
+import server/scenarios { checkpoint, kill, main_host, run_command, send_sigterm, start, wait }
 
 with scenarios
 
@@ -346,5 +346,34 @@ test "ticks catch up after a short stall, and are skipped after a long one" {
 
     main_host().pause(1s)
     expect air.next_mix().0 == first + 110
+  })
+}
+
+test "mixes stop after five seconds with no request, and keep-alives prevent that" {
+  with_server(() => {
+    air = join("air")
+    for _ in 0..3 {
+      wait(4s)
+      air.skip_mixes()
+      send(air.device, packet(0x03, air.session))
+    }
+
+    var mix_count = 0
+    while is_mix(receive(air.device, 1s)) { mix_count += 1 }
+    expect mix_count == 500 and not air.is_joined()
+  })
+}
+
+test "after a crash, a client is told to join again, and can number its frames from 0" {
+  with_server(() => {
+    before = join("ann")
+    send(before.device, before.frame(900, 1, 5))
+    kill()
+    start([])
+    expect not before.is_joined()
+
+    air = join("air")
+    ann = join("ann")
+    expect rehearse([air.listens(), ann.sends([ann.frame(0, 1, 7)])])[0] == "0x2 7x1 0x37"
   })
 }

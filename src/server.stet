@@ -42,6 +42,7 @@ pub fn run(socket: net.Socket, roster: Roster, tokens: config.Tokens) {
   while tasks.yield_now() {
     server.receive_until((tick + 1) * audio.tick) catch SocketFailed(_) { return }
     server.receive_backlog()
+    server.expire_sessions()
     tick = next_tick(tick, server.uptime())
     server.send_mixes(tick)
   }
@@ -85,6 +86,10 @@ fn Server.receive_backlog(edit self) {
   }
 }
 
+fn Server.expire_sessions(edit self) {
+  for id in @studio.expire_sessions(@uptime()) { Log.line("person {id} timed out") }
+}
+
 fn Server.send_mixes(edit self, tick: Size) {
   for mix in @studio.tick() { @send(mix.address, :mix(mix.session, tick, mix.samples)) }
 }
@@ -100,7 +105,7 @@ fn Server.answer(edit self, sender: net.Peer, request: Request) -> Reply? {
   match request {
     :hello => :cookie(@cookies.issue(address_of(sender), @uptime()))
     :join(given_cookie, token) => :welcome(@join(sender, given_cookie, token))
-    :command(session, command) => @obey(@studio.authenticate(session, sender), command)
+    :command(session, command) => @obey(@studio.authenticate(session, sender, @uptime()), command)
   }
 }
 
@@ -109,7 +114,7 @@ fn Server.join(edit self, sender: net.Peer, given_cookie: [u8], token: Str) -> S
   hello_at = @cookies.verify(given_cookie, address_of(sender), now) else fail Refusal.bad_cookie
   person = @owner_of(token, sender)
   login = Login { address: sender, hello_at }
-  session = @studio.join(person, login, Random.bytes(session_key_size))
+  session = @studio.join(person, login, Random.bytes(session_key_size), now)
   Log.line("person {person.id} ({person.name}) joined from {address_of(sender)}")
   session
 }

@@ -6,6 +6,8 @@ import ./jitter
 import ./mixer { Ear, Role, Volumes }
 import ./roster { Person }
 
+const session_timeout = 5s
+
 // A client shows this in every request after it has joined.
 pub data Session { person: PersonId, key: SessionKey }
 pub const session_key_size = 16
@@ -28,6 +30,7 @@ pub data Login<Address> { address: Address, hello_at: Duration }
 type Member<Address> {
   login: Login<Address>,
   key: SessionKey,
+  last_heard_at: Duration,
   ear: Ear,
   subscription_revision: Size? = none,
   frames: jitter.Buffer = jitter.Buffer(),
@@ -53,8 +56,10 @@ pub fn Studio.join<Address: Equal + Plain>(
   person: Person,
   login: Login<Address>,
   key: SessionKey,
+  now: Duration,
 ) -> Session {
-  if @members.get(person.id) is some(member) and member.login == login {
+  if edit @members.get(person.id) is some(member) and member.login == login {
+    member.last_heard_at = now
     return Session { person: person.id, key: member.key }
   }
 
@@ -66,22 +71,39 @@ pub fn Studio.join<Address: Equal + Plain>(
   var ear = Ear(person.id, person.role)
   if person.role == :broadcast { ear.subscribe(@broadcast_volumes) }
   @members.retain((_, member) => member.login.address != login.address)
-  @members[person.id] = Member { login, key, ear }
+  @members[person.id] = Member { login, key, last_heard_at: now, ear }
   Session { person: person.id, key }
 }
 
 // A member whose session has just been checked. Everything that a member does needs one.
 pub check Caller { pub id: PersonId }
 
-pub fn Studio.authenticate<Address: Equal>(self, session: Session, sender: Address) -> Caller {
-  member = @members.get(session.person) else fail Refusal.no_session
+// Checks a request's session, and keeps that session alive.
+pub fn Studio.authenticate<Address: Equal>(
+  edit self,
+  session: Session,
+  sender: Address,
+  now: Duration,
+) -> Caller {
+  edit member = @members.get(session.person) else fail Refusal.no_session
   is_genuine = member.login.address == sender and sha256.constant_time_eq(member.key, session.key)
   if not is_genuine { fail Refusal.no_session }
 
+  member.last_heard_at = now
   Caller { id: session.person }
 }
 
 pub fn Studio.leave(edit self, caller: Caller) { _ = @members.swap_remove(caller.id) }
+
+// Ends the sessions of those who have sent nothing for too long, and returns who they were.
+pub fn Studio.expire_sessions(edit self, now: Duration) -> List<PersonId> {
+  expired = @members.filter_map((id, member) => {
+    if now - member.last_heard_at >= session_timeout { id } else { none }
+  })
+
+  for id in expired { _ = @members.swap_remove(id) }
+  expired
+}
 
 fn Studio.member<Address>(self, caller: Caller) -> edit Member<Address> {
   @members.get(caller.id) else panic("a Caller is used before anyone else can leave or join")

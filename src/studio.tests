@@ -58,13 +58,13 @@ type Trial {
 fn key() -> SessionKey { List.filled(session_key_size, u8(7)) }
 
 fn Trial.caller(edit self, who: Who) -> Caller {
-  @studio.authenticate(Session { person: who, key: key() }, who)
+  @studio.authenticate(Session { person: who, key: key() }, who, 0s)
 }
 
 fn Trial.join(edit self, who: Who) {
   @joins += 1
   person = Person { id: who, name: "{who}", role: roles[who] }
-  _ = @studio.join(person, Login { address: who, hello_at: @joins * 1ms }, key())
+  _ = @studio.join(person, Login { address: who, hello_at: @joins * 1ms }, key(), 0s)
   @model.sent.retain(sent => sent.speaker != who)
   @model.ducked_until[who] = 0
   if roles[who] != :broadcast { @model.percents[who] = [0; 3] }
