@@ -1,0 +1,116 @@
+// Runs the built server at its largest size, on real sockets: 128 people who all talk at once on
+// all 32 circuits. A busy machine may make frames late, so their share is reported and not judged.
+// But every mix has to be exactly right for the frames that are in it.
+import exec
+import io
+import net
+import settings
+import tasks
+
+const people = 128
+const frame_count = 500
+const token_suffix = "0123456789abcdef"
+
+// Person n's frames are `marker` at sample n, so a mix shows who's in it. After the markers comes a
+// sample that's 1 for everyone, and the rest are at full scale.
+const marker = 1000
+const full_scale = 32_767
+
+type Client { id: Int, socket: net.Socket, session: List<u8> }
+
+fn packet(kind: u8, body: [u8]) -> List<u8> { concat(["TB", [1, kind], body]) }
+
+fn send(socket: net.Socket, kind: u8, body: [u8]) {
+  if Udp.write(socket, packet(kind, body)) is not :sent { panic("couldn't send") }
+}
+
+// Returns the body of the next datagram of this kind.
+fn receive(socket: net.Socket, kind: u8) -> List<u8> {
+  tasks.limit_waits(10s, () => {
+    loop {
+      var datagram = List<u8>()
+      if Udp.receive(socket, edit datagram, 2000) is not :ok(_, _) { panic("no reply") }
+      if datagram[3] == 0xff { panic("a request was refused") }
+      if datagram[3] == kind { return copy datagram[4..] }
+    }
+  })
+}
+
+fn join(id: Int, port: net.Port) -> Client {
+  :ok(socket) = Udp.connect("127.0.0.1", port) else panic("no socket")
+  send(socket, 0x01, [0; 40])
+  send(socket, 0x02, concat([receive(socket, 0x81), "{id}-{token_suffix}"]))
+  session = receive(socket, 0x82)
+  send(socket, 0x05, concat([session, [0; 8], [200; 32]]))
+  _ = receive(socket, 0x83)
+  Client { id, socket, session }
+}
+
+fn Client.samples(self) -> List<u8> {
+  var bytes = List<u8>()
+  for i in 0..people {
+    bytes.put_be16(if i == @id { marker } else { 0 })
+  }
+
+  bytes.put_be16(1)
+  for _ in people + 1..480 { bytes.put_be16(full_scale) }
+  bytes
+}
+
+// Checks a mix at 200% volume, and returns who's in it.
+fn Client.speakers_in(self, samples: [u8]) -> List<Int> {
+  var speakers = List<Int>(), expected = List<u8>()
+  for id in 0..people {
+    is_heard = id != @id and samples.be16(2 * id) != 0
+    if is_heard { speakers.push(id) }
+    expected.put_be16(if is_heard { 2 * marker } else { 0 })
+  }
+
+  expected.put_be16(u16(2 * speakers.size))
+  for _ in people + 1..480 {
+    expected.put_be16(if speakers.is_empty() { 0 } else { full_scale })
+  }
+
+  if samples != expected { panic("a mix is wrong") }
+  speakers
+}
+
+// Sends a frame for each mix, and returns how many of the others' frames were heard.
+fn Client.converse(self) -> Int {
+  samples = @samples()
+  var frames_heard = List.filled(people, 0)
+  for number in 0..frame_count {
+    send(@socket, 0x06, concat([@session, u64(number).be_bytes(), [0xff; 4], samples]))
+    mix = receive(@socket, 0x84)
+    for id in @speakers_in(mix[25..]) { frames_heard[id] += 1 }
+  }
+
+  if frames_heard.count(count => count > 0) != people - 1 { panic("someone was never heard") }
+  frames_heard.sum()
+}
+
+fn main() {
+  program = Env.get("PROGRAM") else panic("PROGRAM isn't set")
+  port = settings.port("PORT") else panic("PORT isn't set")
+  entries = List.filled_by(people, id => "\{\"id\":{id},\"name\":\"host{id}\",\"role\":\"host\"}")
+  io.save("studio.json", "\{\"on_air\":[0],\"people\":[{entries.join(",")}]}")
+  tokens = List.filled_by(people, id => "host{id}:{id}-{token_suffix}").join(",")
+
+  command = exec.any_program("env", [
+    "TOKENS={tokens}",
+    copy Str(program),
+    "--listen",
+    "127.0.0.1:{port}",
+    "--studio",
+    "studio.json",
+  ])
+  :started(server) =
+    exec.start(command, exec.Start { output: :pipe }) else panic("the server didn't start")
+  if Exec.stream(server, :output)?.next() is none { panic("the server didn't start") }
+
+  clients = List.filled_by(people, id => join(id, port))
+  heard = tasks.map(clients, client => client.converse()).sum()
+  Console.print("{heard} of {people * (people - 1) * frame_count} frames were heard")
+
+  if exec.stop(server, :term, 10s) is not :exited(0) { panic("the server didn't stop cleanly") }
+}
