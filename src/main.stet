@@ -7,6 +7,7 @@ import cli
 import io
 import net
 import serving
+import sockets { Datagrams }
 import tasks
 import server/config
 import ./roster
@@ -25,7 +26,8 @@ fn main() -> u8 {
 
   _serving = serving.begin()
   socket = net.listen_udp(options.listen.host, options.listen.port)
-  Console.line("listening on {options.listen}")
+  local = Datagrams.local_address(socket)?.endpoint() else panic("a UDP socket has an address")
+  Console.line("listening on {options.listen.line_with_port(local.port)}")
   was_told_to_stop = tasks.cancel_when(
     () => {
       server.run(socket, studio, tokens)
