@@ -16,6 +16,11 @@ const duck_ticks = 25
 type Gain = Int where 0 <= it <= 2 * unity_gain
 const unity_gain = 100 * 100
 
+// A sum of samples times their gains. There's room for everyone to be as loud as possible.
+type Total = Int where -max_total <= it <= max_total
+const max_term = 32_768 * 2 * unity_gain
+const max_total = audio.max_people * max_term
+
 // :broadcast is the feed that goes to air. It listens as a person does, but never talks.
 pub type Role = host | guest | producer | broadcast
 pub Role is Json
@@ -26,6 +31,8 @@ pub type Ear {
   volumes: Volumes = [0; circuit_count],
   duck_ticks_left: Size = 0,
 }
+  // Only hosts are ducked, so the broadcast never dips when a producer talks.
+  claim @role == :host or @duck_ticks_left == 0
 
 pub fn Ear.new(owner: PersonId, role: Role) -> Ear { Ear { owner, role } }
 
@@ -33,6 +40,12 @@ pub fn Ear.subscribe(edit self, volumes: Volumes) { @volumes = volumes }
 
 // A voice that's on several circuits is heard once, at the loudest of their volumes.
 fn Ear.loudest_volume(self, circuits: Circuits) -> Volume {
+  claim every c in 0..circuit_count {
+    if circuits[c] { @volumes[c] <= result }
+  }
+
+  claim result == 0 or any c in 0..circuit_count { circuits[c] and @volumes[c] == result }
+
   var loudest: Volume = 0
   for circuit in 0..circuit_count {
     if circuits[circuit] { loudest = max(loudest, @volumes[circuit]) }
@@ -45,8 +58,17 @@ fn Ear.hears_privately(self, voice: Voice) -> Bool {
   @role == :host and voice.frame.route == :private(@owner) and voice.speaker != @owner
 }
 
+spec fn Ear.is_talked_to(self, voices: [Voice]) -> Bool {
+  @role == :host and any voice in voices {
+    voice.speaker != @owner and voice.frame.route == :private(@owner)
+  }
+}
+
 // Call this once for each tick, before `mix`.
 pub fn Ear.update_ducking(edit self, voices: [Voice]) {
+  claim @duck_ticks_left
+    == if @is_talked_to(voices) { 25 } else { max(old @duck_ticks_left - 1, 0) }
+
   if voices.any(voice => @hears_privately(voice)) {
     @duck_ticks_left = duck_ticks
   } else if @duck_ticks_left > 0 {
@@ -59,6 +81,14 @@ fn Ear.circuits_percent(self) -> Int {
 }
 
 fn Ear.gain(self, voice: Voice) -> Gain {
+  claim if voice.speaker != @owner and voice.frame.route is :circuits(circuits) {
+    result == @loudest_volume(circuits) * if @duck_ticks_left > 0 { 25 } else { 100 }
+  }
+
+  claim if voice.speaker != @owner and voice.frame.route is :private(host) {
+    result == if @role == :host and host == @owner { 10_000 } else { 0 }
+  }
+
   if voice.speaker == @owner { return 0 }
   match voice.frame.route {
     :circuits(circuits) => @loudest_volume(circuits) * @circuits_percent()
@@ -66,11 +96,20 @@ fn Ear.gain(self, voice: Voice) -> Gain {
   }
 }
 
+spec fn Ear.exact_total(self, voices: [Voice], i: Int) -> Int {
+  voices.sum(voice => @gain(voice) * (voice.frame.samples.get(i) else 0))
+}
+
 pub fn Ear.mix(self, voices: [Voice]) -> Samples {
   require voices.size <= audio.max_people
+  claim every i in 0..frame_size { result[i] == rounded_and_clamped(@exact_total(voices, i)) }
+  claim never panics
 
   var totals = [0; frame_size]
-  for voice in voices {
+  for done, voice in voices {
+    invariant every i in 0..frame_size { totals[i] == @exact_total(voices[..done], i) }
+    invariant every i in 0..frame_size { -done * max_term <= totals[i] <= done * max_term }
+
     gain = @gain(voice)
     if gain == 0 { continue }
     for i in 0..frame_size { totals[i] += gain * voice.frame.samples[i] }
@@ -81,8 +120,38 @@ pub fn Ear.mix(self, voices: [Voice]) -> Samples {
   samples
 }
 
+spec fn rounded_and_clamped(total: Int) -> Int {
+  min(max((total + 5000).floor_div(10_000), -32_768), 32_767)
+}
+
 // This is the only place where sound is rounded or clamped.
-fn to_sample(total: Int) -> i16 {
+fn to_sample(total: Total) -> i16 {
+  claim result == rounded_and_clamped(total)
+
   nearest = (total + unity_gain / 2).floor_div(unity_gain)
   i16(nearest.clamp(i16.min_value(), i16.max_value()))
+}
+
+// Nothing wraps around: a larger total never comes out as a smaller sample.
+pub proof fn louder_is_never_quieter(total: Total, larger_total: Total) {
+  require total <= larger_total
+  claim to_sample(total) <= to_sample(larger_total)
+}
+
+// A mix is just what it would be if its listener had said nothing.
+pub proof fn own_voice_is_left_out(ear: Ear, voices: [Voice]) {
+  require voices.size <= audio.max_people
+  claim ear.mix(voices) == ear.mix(voices.filter(voice => voice.speaker != ear.owner))
+}
+
+// The broadcast is just what it would be if nobody had talked privately.
+pub proof fn talkback_is_never_broadcast(ear: Ear, voices: [Voice]) {
+  require voices.size <= audio.max_people, ear.role == :broadcast
+  claim ear.mix(voices) == ear.mix(voices.filter(voice => voice.frame.route is not :private(_)))
+}
+
+// The same goes for everyone but the host who's being talked to.
+pub proof fn talkback_is_not_overheard(ear: Ear, voices: [Voice], host: PersonId) {
+  require voices.size <= audio.max_people, ear.owner != host
+  claim ear.mix(voices) == ear.mix(voices.filter(voice => voice.frame.route != :private(host)))
 }
