@@ -14,6 +14,10 @@ pub type Buffer {
   newest_received: Int = -1,
   last_played: Int = -1,
 }
+  claim every number, _ in @waiting {
+    @last_played < number and @playhead is some(due) and due <= number
+  }
+  claim every number, _ in @waiting { number <= @newest_received }
 
 pub fn Buffer.new() -> Buffer { Buffer {} }
 
@@ -22,6 +26,11 @@ fn Buffer.is_on_schedule(self, number: Size) -> Bool {
 }
 
 pub fn Buffer.add(edit self, number: Size, frame: Frame) {
+  claim @last_played == old @last_played
+  claim every other, kept in @waiting {
+    (old @waiting).get(other) == kept or (other == number and kept == frame)
+  }
+
   if number <= @last_played or @waiting.has(number) { return }
   if not @is_on_schedule(number) {
     if number <= @newest_received { return }
@@ -37,8 +46,19 @@ pub fn Buffer.add(edit self, number: Size, frame: Frame) {
   @newest_received = max(@newest_received, number)
 }
 
+pub spec fn Buffer.due_frame(self) -> Frame? { @waiting.get(try @playhead) }
+
 // Moves on by one tick, and returns its frame, or none for silence.
 pub fn Buffer.play(edit self) -> Frame? {
+  claim result == (old self).due_frame()
+
+  // No frame is played twice or out of order.
+  claim if result is some(frame) {
+    @last_played > old @last_played and (old @waiting).get(@last_played) == frame
+  } else {
+    @last_played == old @last_played
+  }
+
   due = try @playhead
   has_paused = due >= @newest_received + window
   @playhead = if has_paused { none } else { due + 1 }

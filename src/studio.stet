@@ -44,6 +44,14 @@ pub type Studio<Address> {
   broadcast_volumes: Volumes,
   members: Map<PersonId, Member<Address>> = Map(),
 }
+  claim every id, member in @members { member.ear.owner == id }
+
+  // No address is sent two people's mixes.
+  claim every id, member in @members {
+    every other_id, other in @members {
+      id == other_id or not identical(member.login.address, other.login.address)
+    }
+  }
 
 pub fn Studio.new<Address>(broadcast_volumes: Volumes) -> Studio<Address> {
   Studio { broadcast_volumes }
@@ -85,6 +93,12 @@ pub fn Studio.authenticate<Address: Equal>(
   sender: Address,
   now: Duration,
 ) -> Caller {
+  claim succeeds
+    == ((old @members).get(session.person) is some(joined)
+      and joined.login.address == sender
+      and joined.key == session.key)
+  claim if succeeds { result.id == session.person }
+
   edit member = @members.get(session.person) else fail Refusal.no_session
   is_genuine = member.login.address == sender and sha256.constant_time_eq(member.key, session.key)
   if not is_genuine { fail Refusal.no_session }
@@ -129,6 +143,14 @@ table may_talk(role: Role, route: Route) -> Bool {
 
 // Queues a frame. A private one that can't be delivered is refused, so that the producer knows.
 pub fn Studio.talk(edit self, caller: Caller, number: Size, frame: Frame) {
+  claim if succeeds and frame.route is :private(_) { @members[caller.id].ear.role == :producer }
+  claim if fails { identical(self, old self) }
+
+  // A frame can't be passed off as someone else's, which would let its speaker hear it.
+  claim every id: PersonId {
+    id == caller.id or identical(@members.get(id), (old @members).get(id))
+  }
+
   if not may_talk(@member(caller).ear.role, frame.route) { fail Refusal.not_allowed }
   if frame.route is :private(host) and @members.get(host)?.ear.role != :host {
     fail Refusal.no_such_host
@@ -139,12 +161,27 @@ pub fn Studio.talk(edit self, caller: Caller, number: Size, frame: Frame) {
 
 // Plays everyone's next frame, and returns a mix for every member.
 pub fn Studio.tick<Address: Plain>(edit self) -> List<Mix<Address>> {
+  // Each member's address is sent what their own ear makes of the frames that were due.
+  claim result.size == @members.size
+  claim every mix in result {
+    @members.get(mix.session.person) is some(member)
+      and identical(mix.address, member.login.address)
+      and mix.samples == member.ear.mix((old self).due_voices())
+  }
+
   voices = @play_frames()
   for _, edit member in @members { member.ear.update_ducking(voices) }
   @mixes(voices)
 }
 
+spec fn Studio.due_voices(self) -> [Voice] {
+  @members.entry_list().filter_map(entry => entry.value.frames.due_frame()
+    .map(frame => Voice { speaker: entry.key, frame }))
+}
+
 fn Studio.play_frames(edit self) -> List<Voice> {
+  claim result == (old self).due_voices()
+
   var voices = List<Voice>()
   for speaker, edit member in @members {
     if member.frames.play() is some(frame) { voices.push(Voice { speaker, frame }) }

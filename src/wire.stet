@@ -30,6 +30,13 @@ type Malformed {}
 
 // Returns none for anything but exactly one well-formed request.
 pub fn decode(datagram: [u8]) -> Request? {
+  // A private datagram is never read as a frame for a circuit, or for another host.
+  claim if datagram.get(3) == 0x07 and result is some(request) {
+    request is :command(_, :talk(_, frame))
+      and frame.route is :private(host)
+      and datagram.get(29) == host
+  }
+
   var fields = cursor.new(try datagram.strip_prefix(prefix))
   request = read_request(edit fields) catch _ { return none }
   if fields.is_at_end() { request } else { none }
