@@ -18,6 +18,7 @@ pub type Buffer {
     @last_played < number and @playhead is some(due) and due <= number
   }
   claim every number, _ in @waiting { number <= @newest_received }
+  claim @newest_received <= Size.largest()
 
 pub fn Buffer.new() -> Buffer { Buffer {} }
 

@@ -3,6 +3,9 @@
 // A UDP intercom that gives everyone in a television studio a personal mix of the others. The
 // variable TOKENS has the token that each person joins with, as in "ann:TOKEN,bob:TOKEN".
 
+// A panic would silence the whole studio.
+must only panic explicitly
+
 import cli
 import io
 import net

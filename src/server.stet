@@ -40,24 +40,25 @@ pub fn run(socket: net.Socket, roster: Roster, tokens: config.Tokens) {
 
   var tick: Size = 0
   while tasks.yield_now() {
-    server.receive_until((tick + 1) * audio.tick) catch SocketFailed(_) { return }
+    tick += 1
+    server.receive_until(tick * audio.tick) catch SocketFailed(_) { return }
     server.receive_backlog()
     server.expire_sessions()
-    tick = next_tick(tick, server.uptime())
+    tick = tick_to_run(tick, server.uptime())
     server.send_mixes(tick)
   }
 }
 
 // After a short stall, the missed ticks run at once. After a long one they're skipped, since their
 // mixes would be too late to play.
-fn next_tick(finished: Size, now: Duration) -> Size {
+fn tick_to_run(due: Size, now: Duration) -> Size {
   current = now / audio.tick
-  if current - finished > max_late_ticks { current } else { finished + 1 }
+  if current - due > max_late_ticks { current } else { due }
 }
 
-expect next_tick(100, 1001ms) == 101
-expect next_tick(100, 1059ms) == 101
-expect next_tick(100, 1060ms) == 106
+expect tick_to_run(101, 1010ms) == 101
+expect tick_to_run(101, 1069ms) == 101
+expect tick_to_run(101, 1070ms) == 107
 
 fn Server.uptime(self) -> Duration { Clock.monotonic() - @started_at }
 

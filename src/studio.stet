@@ -181,7 +181,9 @@ spec fn Studio.due_voices(self) -> [Voice] {
 
 fn Studio.play_frames(edit self) -> List<Voice> {
   claim result == (old self).due_voices()
+  claim result.size <= audio.max_people
 
+  proof pigeonhole_in_range(@members.keys(), id => Int(id), 0, audio.max_people)
   var voices = List<Voice>()
   for speaker, edit member in @members {
     if member.frames.play() is some(frame) { voices.push(Voice { speaker, frame }) }
@@ -191,6 +193,8 @@ fn Studio.play_frames(edit self) -> List<Voice> {
 }
 
 fn Studio.mixes<Address: Plain>(self, voices: [Voice]) -> List<Mix<Address>> {
+  proved require voices.size <= audio.max_people
+
   @members.map((person, member) => Mix {
     address: member.login.address,
     session: Session { person, key: member.key },
