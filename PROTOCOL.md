@@ -1,0 +1,52 @@
+# The protocol
+
+Each message is one UDP datagram. It begins with the bytes `T`, `B` and 1 (the version), and then a byte for its kind. Numbers are big-endian. A datagram of the wrong size, or with a field out of range, gets no reply.
+
+| Field | Bytes | Meaning |
+|-|-|-|
+| session | 17 | The person's id from the studio file, and then a random key |
+| samples | 960 | 480 signed 16-bit samples, which is 10 ms of mono audio at 48 kHz |
+| number, revision, tick | 8 | A count, from 0 to 2^56 |
+| circuits | 4 | Bit n is set to talk on circuit n. Bit 0 is the lowest |
+| volumes | 32 | A percentage for each circuit in turn, from 0 (not subscribed) to 200 |
+| host | 1 | A host's id from the studio file |
+| cookie | 40 | Good for 10 seconds, at the address and port that it was sent to |
+
+## From a client
+
+| Kind | Request | Fields | Reply, unless it's refused |
+|-|-|-|-|
+| `01` | hello | 40 bytes of padding | cookie |
+| `02` | join | cookie, and then the token in UTF-8 | welcome |
+| `03` | keep alive | session | |
+| `04` | leave | session | |
+| `05` | subscribe | session, revision, volumes | subscribed |
+| `06` | talk | session, number, circuits, samples | |
+| `07` | talk privately | session, number, host, samples | |
+
+## From the server
+
+| Kind | Message | Fields |
+|-|-|-|
+| `81` | cookie | cookie |
+| `82` | welcome | session |
+| `83` | subscribed | the revision that's in force |
+| `84` | mix | session, tick, samples |
+| `ff` | refused | one byte, from the table below |
+
+| Code | Meaning |
+|-|-|
+| 1 | The cookie is wrong or expired, or a later join has overtaken this one. Say hello again |
+| 2 | The token is wrong |
+| 3 | The token can't be checked now, as after many wrong ones. Try later |
+| 4 | There's no such session at this address. Join again |
+| 5 | This role may not do that |
+| 6 | That person isn't a host, or hasn't joined, so nobody heard the frame |
+
+## What a client has to do
+- **Repeat hello, join and subscribe until they're answered.** Repeats are harmless.
+- **Use one socket for one person.** A join ends that person's other session, and any other session at that address and port.
+- **Send something every second or so.** A session ends after 5 seconds with no request, even the broadcast's.
+- **Subscribe after each join.** A session starts with no circuits. Each subscribe replaces all of the volumes, and needs a higher revision than the last.
+- **Add 1 to the number for each frame,** with one count for both kinds of talk. It can start anywhere. During a pause it may stop or keep counting, but to go back takes a new session.
+- **Play mixes in the order of their ticks,** and ignore any that have another session. One is sent on every tick, even if it's silent.
