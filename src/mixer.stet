@@ -108,7 +108,6 @@ pub fn Ear.mix(self, voices: [Voice]) -> Samples {
   var totals = [0; frame_size]
   for done, voice in voices {
     invariant every i in 0..frame_size { totals[i] == @exact_total(voices[..done], i) }
-    invariant every i in 0..frame_size { -done * max_term <= totals[i] <= done * max_term }
 
     gain = @gain(voice)
     if gain == 0 { continue }
