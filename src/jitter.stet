@@ -47,6 +47,10 @@ pub fn Buffer.add(edit self, number: Size, frame: Frame) {
   @newest_received = max(@newest_received, number)
 }
 
+pub spec fn Buffer.holds(self, frame: Frame) -> Bool {
+  any _, kept in @waiting { kept == frame }
+}
+
 pub spec fn Buffer.due_frame(self) -> Frame? { @waiting.get(try @playhead) }
 
 // Moves on by one tick, and returns its frame, or none for silence.

@@ -29,7 +29,7 @@ pub type Ear {
   pub readonly owner: PersonId,
   pub readonly role: Role,
   volumes: Volumes = [0; circuit_count],
-  duck_ticks_left: Size = 0,
+  pub readonly duck_ticks_left: Size = 0,
 }
   // Only hosts are ducked, so the broadcast never dips when a producer talks.
   claim @role == :host or @duck_ticks_left == 0
@@ -64,10 +64,13 @@ spec fn Ear.is_talked_to(self, voices: [Voice]) -> Bool {
   }
 }
 
+pub spec fn Ear.next_duck_ticks(self, voices: [Voice]) -> Int {
+  if @is_talked_to(voices) { 25 } else { max(@duck_ticks_left - 1, 0) }
+}
+
 // Call this once for each tick, before `mix`.
 pub fn Ear.update_ducking(edit self, voices: [Voice]) {
-  claim @duck_ticks_left
-    == if @is_talked_to(voices) { 25 } else { max(old @duck_ticks_left - 1, 0) }
+  claim @duck_ticks_left == (old self).next_duck_ticks(voices)
 
   if voices.any(voice => @hears_privately(voice)) {
     @duck_ticks_left = duck_ticks

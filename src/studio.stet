@@ -151,6 +151,15 @@ pub fn Studio.talk(edit self, caller: Caller, number: Size, frame: Frame) {
     id == caller.id or identical(@members.get(id), (old @members).get(id))
   }
 
+  // It's queued just as it came, so a private frame stays private.
+  claim if succeeds {
+    every queued: Frame {
+      if @members[caller.id].frames.holds(queued) {
+        queued == frame or (old @members)[caller.id].frames.holds(queued)
+      }
+    }
+  }
+
   if not may_talk(@member(caller).ear.role, frame.route) { fail Refusal.not_allowed }
   if frame.route is :private(host) and @members.get(host)?.ear.role != :host {
     fail Refusal.no_such_host
@@ -167,6 +176,12 @@ pub fn Studio.tick<Address: Plain>(edit self) -> List<Mix<Address>> {
     @members.get(mix.session.person) is some(member)
       and identical(mix.address, member.login.address)
       and mix.samples == member.ear.mix((old self).due_voices())
+  }
+
+  // Those same frames decide who's ducked.
+  claim every id, member in @members {
+    (old @members).get(id) is some(before)
+      and member.ear.duck_ticks_left == before.ear.next_duck_ticks((old self).due_voices())
   }
 
   voices = @play_frames()
