@@ -17,12 +17,12 @@
 ## Other rules
 PROTOCOL.md has the rules for clients.
 - A voice is first heard on the third tick after it arrives, which is 20 to 30 ms, so that later frames can be late or out of order.
-- A frame that misses its tick is dropped, unless it's the speaker's newest. Then their timing starts again from it, as it does if the newest is 8 or more frames ahead of the one that's due.
+- A frame that misses its tick is dropped, unless it's the speaker's newest. Then their timing starts again from it, as it does if the newest is 8 or more frames ahead of the one that's due by the clock.
 - After a network stall, a voice can stay up to 80 ms behind until its speaker stops sending for a moment.
 - A sum is rounded to the nearest sample, and halves go up.
 - Ducking starts and ends at once, with no fade. Two producers who talk to one host don't duck each other.
 - A private frame that's all zeros ducks too, so a producer's device should send them only while its key is held.
-- If the server falls more than 5 ticks behind, it skips the missed ticks, and the mixes' tick numbers show the gap.
+- If the server falls more than 5 ticks behind, it skips the missed ticks, and the mixes' tick numbers show the gap. If it's less late than that, it runs them at once, and frames that arrived meanwhile are still heard.
 - Frames that are still waiting when their speaker leaves or rejoins are dropped.
 - Nothing is saved. The studio file and the tokens are read at startup, and after a restart everyone joins again.
 - A person with no token can't join. A token for a name that isn't in the studio file stops the server from starting.

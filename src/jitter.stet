@@ -5,7 +5,7 @@ import ./audio { Frame }
 // How many ticks the first frame is held, so that those after it can be that much later.
 const delay = 2
 
-// The most frames that can wait, which limits how far behind a voice can fall.
+// The most frames that can wait for ticks to come, which limits how far behind a voice can fall.
 const window = 8
 
 pub type Buffer {
@@ -22,18 +22,20 @@ pub type Buffer {
 
 pub fn Buffer.new() -> Buffer { Buffer {} }
 
-fn Buffer.is_on_schedule(self, number: Size) -> Bool {
-  @playhead is some(due) and due <= number < due + window
+fn Buffer.is_on_schedule(self, number: Size, overdue_ticks: Size) -> Bool {
+  @playhead is some(due) and due <= number < due + overdue_ticks + window
 }
 
-pub fn Buffer.add(edit self, number: Size, frame: Frame) {
+// `overdue_ticks` have had their time, but haven't been played yet. Their frames are still here
+// because the server is late, and that mustn't look like a speaker who has run ahead.
+pub fn Buffer.add(edit self, number: Size, frame: Frame, overdue_ticks: Size = 0) {
   claim @last_played == old @last_played
   claim every other, kept in @waiting {
     (old @waiting).get(other) == kept or (other == number and kept == frame)
   }
 
   if number <= @last_played or @waiting.has(number) { return }
-  if not @is_on_schedule(number) {
+  if not @is_on_schedule(number, overdue_ticks) {
     if number <= @newest_received { return }
 
     // Even the newest frame is off schedule, so the speaker has paused, the network has stalled or

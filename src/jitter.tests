@@ -45,6 +45,18 @@ test "a long burst is skipped through, so that the voice doesn't fall behind" {
   expect played("0 1 2 3 4 5 6 . . . .") == "4 5 6 -"
 }
 
+test "frames that wait for overdue ticks don't count toward a long burst" {
+  (count, first_played) = each((12, 0), (13, 10))
+  var buffer = Buffer()
+  for number in 0..count {
+    buffer.add(number, steady(on([0]), i16(number)), overdue_ticks: 6)
+  }
+
+  var heard = List<i16>()
+  for _ in 0..20 { heard.push(buffer.play()?.samples[0] else continue) }
+  expect heard == List.filled_by(count - first_played, i => i16(first_played + i))
+}
+
 test "the largest number plays" {
   var buffer = Buffer()
   buffer.add(Size.largest(), steady(on([0]), 1))

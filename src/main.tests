@@ -349,6 +349,34 @@ test "ticks catch up after a short stall, and are skipped after a long one" {
   })
 }
 
+test "every frame that arrives while the server is late is heard on its tick" {
+  stall = each(15ms, 45ms, 59ms)
+
+  // With `early` frames sent ahead, Ann's voice is already that much further behind.
+  early = each(0, 5)
+  with_server(() => {
+    air = join("air")
+    ann = join("ann")
+    gus = join("gus")
+    air.skip_mixes()
+    _ = air.next_mix()
+    _ = tasks.sleep(1ms)
+    _ = tasks.all(
+      () => for number in 1..=20 {
+        // Each frame has to queue behind other requests. A simulated socket holds 256 in all.
+        for _ in 0..40 { send(gus.device, packet(0x03, gus.session)) }
+        send(ann.device, ann.frame(number, 1, i16(number)))
+        if number > early { _ = tasks.sleep(10ms) }
+      },
+      () => {
+        _ = tasks.sleep(58ms)  // This ends 1 ms before a tick.
+        main_host().pause(stall)
+      },
+    )
+    expect air.converse([])[2..22] == List.filled_by(20, i => i16(i + 1))
+  })
+}
+
 test "mixes stop after five seconds with no request, and keep-alives prevent that" {
   with_server(() => {
     air = join("air")

@@ -25,6 +25,7 @@ type Server {
   roster: Roster,
   tokens: config.Tokens,
   studio: Studio<net.Peer>,
+  next_tick: Size = 1,
 }
 
 // Serves until the task is canceled or the socket fails.
@@ -38,14 +39,13 @@ pub fn run(socket: net.Socket, roster: Roster, tokens: config.Tokens) {
     studio: Studio(roster.broadcast_volumes()),
   }
 
-  var tick: Size = 0
   while tasks.yield_now() {
-    tick += 1
-    server.receive_until(tick * audio.tick) catch SocketFailed(_) { return }
+    server.receive_until(server.next_tick * audio.tick) catch SocketFailed(_) { return }
     server.receive_backlog()
     server.expire_sessions()
-    tick = tick_to_run(tick, server.uptime())
-    server.send_mixes(tick)
+    server.next_tick = tick_to_run(server.next_tick, server.uptime())
+    server.send_mixes(server.next_tick)
+    server.next_tick += 1
   }
 }
 
@@ -59,6 +59,18 @@ fn tick_to_run(due: Size, now: Duration) -> Size {
 expect tick_to_run(101, 1010ms) == 101
 expect tick_to_run(101, 1069ms) == 101
 expect tick_to_run(101, 1070ms) == 107
+
+// How many ticks are about to run at once, because their time has already come.
+fn overdue_ticks(due: Size, now: Duration) -> Size {
+  max(now / audio.tick + 1 - tick_to_run(due, now), 0)
+}
+
+test overdue_ticks {
+  101, 1009ms => 0
+  101, 1010ms => 1
+  101, 1069ms => 6
+  101, 1070ms => 1
+}
 
 fn Server.uptime(self) -> Duration { Clock.monotonic() - @started_at }
 
@@ -135,7 +147,8 @@ fn Server.obey(edit self, caller: Caller, command: Command) -> Reply? {
     :keep_alive => {}
     :subscribe(revision, volumes) =>
       return :subscribed(@studio.subscribe(caller, revision, volumes))
-    :talk(number, frame) => @studio.talk(caller, number, frame)
+    :talk(number, frame) =>
+      @studio.talk(caller, number, frame, overdue_ticks(@next_tick, @uptime()))
     :leave => {
       @studio.leave(caller)
       Log.line("person {caller.id} left")

@@ -142,7 +142,7 @@ table may_talk(role: Role, route: Route) -> Bool {
 }
 
 // Queues a frame. A private one that can't be delivered is refused, so that the producer knows.
-pub fn Studio.talk(edit self, caller: Caller, number: Size, frame: Frame) {
+pub fn Studio.talk(edit self, caller: Caller, number: Size, frame: Frame, overdue_ticks: Size = 0) {
   claim if succeeds and frame.route is :private(_) { @members[caller.id].ear.role == :producer }
   claim if fails { identical(self, old self) }
 
@@ -165,7 +165,7 @@ pub fn Studio.talk(edit self, caller: Caller, number: Size, frame: Frame) {
     fail Refusal.no_such_host
   }
 
-  @member(caller).frames.add(number, frame)
+  @member(caller).frames.add(number, frame, overdue_ticks)
 }
 
 // Plays everyone's next frame, and returns a mix for every member.
