@@ -24,5 +24,6 @@ PROTOCOL.md has the rules for clients.
 - A private frame that's all zeros ducks too, so a producer's device should send them only while its key is held.
 - If the server falls more than 5 ticks behind, it skips the missed ticks, and the mixes' tick numbers show the gap. If it's less late than that, it runs them at once, and frames that arrived meanwhile are still heard.
 - Frames that are still waiting when their speaker leaves or rejoins are dropped.
+- A join is overtaken if the same person's latest join, or anyone's latest join from the same address, had a cookie that was at least as new. That holds even after their session has ended.
 - Nothing is saved. The studio file and the tokens are read at startup, and after a restart everyone joins again.
 - A person with no token can't join. A token for a name that isn't in the studio file stops the server from starting.

@@ -36,7 +36,7 @@ Each message is one UDP datagram. It begins with the bytes `T`, `B` and 1 (the v
 
 | Code | Meaning |
 |-|-|
-| 1 | The cookie is wrong or expired, or a later join has overtaken this one. Say hello again |
+| 1 | The cookie is wrong or expired, a later join has overtaken this one, or this join's session has already ended. Say hello again |
 | 2 | The token is wrong |
 | 3 | The token can't be checked now, as after many wrong ones. Try later |
 | 4 | There's no such session at this address. Join again |

@@ -241,6 +241,35 @@ test "a device that joins as someone else loses its old session" {
   })
 }
 
+test "a delayed copy of a host's join can't take back a device that has become the broadcast" {
+  with_server(() => {
+    device = new_device()
+    anns_join = join_request(device, token_of("ann"))
+    expect exchange(device, anns_join).starts_with(packet(0x82, [1]))
+    wait(1s)
+    air = join_from(device, "air")
+    expect exchange(air.device, anns_join) == refusal(1)
+    expect air.is_joined()
+
+    // The cookie in that join outlasts the broadcast's session.
+    wait(6s)
+    air.skip_mixes()
+    expect not air.is_joined()
+    expect exchange(air.device, anns_join) == refusal(1)
+  })
+}
+
+test "a delayed copy of a join doesn't undo a leave, but a new join does" {
+  with_server(() => {
+    device = new_device()
+    request = join_request(device, token_of("ann"))
+    send(device, packet(0x04, exchange(device, request)[4..]))
+    expect exchange(device, request) == refusal(1)
+    wait(1ms)
+    expect join_from(device, "ann").is_joined()
+  })
+}
+
 test "the server doesn't start with a mistake in the studio file" {
   (right, wrong, complaint) = each(
     (`"id": 2`, `"id": 1`, "two people with the id 1"),

@@ -43,6 +43,9 @@ pub data Mix<Address> { address: Address, session: Session, samples: Samples }
 pub type Studio<Address> {
   broadcast_volumes: Volumes,
   members: Map<PersonId, Member<Address>> = Map(),
+
+  // These outlast their sessions, since a delayed join's cookie can too.
+  latest_logins: Map<PersonId, Login<Address>> = Map(),
 }
   claim every id, member in @members { member.ear.owner == id }
 
@@ -71,15 +74,16 @@ pub fn Studio.join<Address: Equal + Plain>(
     return Session { person: person.id, key: member.key }
   }
 
-  for id, member in @members {
-    is_replaced = id == person.id or member.login.address == login.address
-    if is_replaced and member.login.hello_at >= login.hello_at { fail Refusal.bad_cookie }
+  for id, latest in @latest_logins {
+    is_replaced = id == person.id or latest.address == login.address
+    if is_replaced and latest.hello_at >= login.hello_at { fail Refusal.bad_cookie }
   }
 
   var ear = Ear(person.id, person.role)
   if person.role == :broadcast { ear.subscribe(@broadcast_volumes) }
   @members.retain((_, member) => member.login.address != login.address)
   @members[person.id] = Member { login, key, last_heard_at: now, ear }
+  @latest_logins[person.id] = login
   Session { person: person.id, key }
 }
 
