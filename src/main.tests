@@ -27,11 +27,11 @@ fn tokens_setting() -> Text {
   "TOKENS={pairs.join(",")}"
 }
 
-fn with_server(scenario: fn()) {
+fn with_server(file: Str = studio_file, scenario: fn()) {
   scenarios.run(
     main,
     settings: ["--listen", "127.0.0.1:8090", "--studio", "studio.json", tokens_setting()],
-    files: [("studio.json", studio_file)],
+    files: [("studio.json", file)],
     scenario,
   )
 }
@@ -310,6 +310,22 @@ test "everyone talks at once, and each hears only the others" {
     expect heard[2] == "0x2 1100x30 0x8"
     expect heard[3] == "0x2 1000x30 0x8"
     expect heard[4] == "0x2 2000x30 0x8"
+  })
+}
+
+test "the broadcast carries the circuits that the studio file puts on air, and no others" {
+  (on_air, expected) = each(("[]", ""), ("[5]", "5"), ("[31, 1, 1]", "1 31"))
+  with_server(studio_file.replace("[0]", on_air), () => {
+    air = join("air")
+    gus = join("gus")
+    frames = List.filled_by(32, c => gus.frame(c, 1 << c, i16(1000 + c)))
+    air.skip_mixes()
+    levels = List.filled_by(40, i => {
+      if frames.get(i) is some(frame) { send(gus.device, frame) }
+      air.next_mix().1
+    })
+
+    expect levels.filter(level => level != 0).map(level => "{level - 1000}").join(" ") == expected
   })
 }
 

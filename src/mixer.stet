@@ -28,7 +28,7 @@ pub Role is Json
 pub type Ear {
   pub readonly owner: PersonId,
   pub readonly role: Role,
-  volumes: Volumes = [0; circuit_count],
+  pub readonly volumes: Volumes = [0; circuit_count],
   pub readonly duck_ticks_left: Size = 0,
 }
   // Only hosts are ducked, so the broadcast never dips when a producer talks.

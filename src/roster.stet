@@ -9,11 +9,27 @@ type CircuitId = u8 where it < circuit_count
 pub data Person is Json { id: PersonId, name: Text, role: Role }
 pub data Roster is Json { people: List<Person>, on_air: List<CircuitId> }
 
+spec fn are_distinct(people: [Person]) -> Bool {
+  every i in 0..people.size {
+    every j in 0..i {
+      people[i].id != people[j].id and people[i].name != people[j].name
+    }
+  }
+}
+
 // `token_owners` are the names that have tokens, each of which has to be in the file.
 pub fn load(file: Path, token_owners: [Text]) -> Roster {
+  // So an id has one role, and a token's name stands for one person.
+  claim if succeeds { are_distinct(result.people) }
+
   roster = settings.json_file<Roster>(file)
   var ids = Set<PersonId>(), names = Set<Text>()
-  for person in roster.people {
+  for done, person in roster.people {
+    invariant are_distinct(roster.people[..done])
+    invariant every earlier in roster.people[..done] {
+      ids.has(earlier.id) and names.has(earlier.name)
+    }
+
     if not ids.add(person.id) {
       fail settings.invalid("--studio", "has two people with the id {person.id}")
     }
@@ -35,8 +51,20 @@ pub fn Roster.person_named(self, name: Str) -> read Person? {
   @people.first_where(person => person.name == name)
 }
 
+pub spec fn Roster.gives_role(self, id: PersonId, role: Role) -> Bool {
+  any person in @people { person.id == id and person.role == role }
+}
+
 // The broadcast carries the circuits that are on air at full volume, and no others.
+pub spec fn Roster.is_just_on_air(self, volumes: Volumes) -> Bool {
+  every c in 0..circuit_count {
+    volumes[c] == if @on_air.has(u8(c)) { 100 } else { 0 }
+  }
+}
+
 pub fn Roster.broadcast_volumes(self) -> Volumes {
+  claim @is_just_on_air(result)
+
   var volumes: Volumes = [0; circuit_count]
   for circuit in @on_air { volumes[circuit] = 100 }
   volumes

@@ -22,7 +22,6 @@ type Server {
   socket: read net.Socket,
   cookies: cookie.Signer,
   started_at: MonotonicTime,
-  roster: Roster,
   tokens: config.Tokens,
   studio: Studio<net.Peer>,
   next_tick: Size = 1,
@@ -34,9 +33,8 @@ pub fn run(socket: net.Socket, roster: Roster, tokens: config.Tokens) {
     socket,
     cookies: cookie.Signer(),
     started_at: Clock.monotonic(),
-    roster,
     tokens,
-    studio: Studio(roster.broadcast_volumes()),
+    studio: Studio(roster),
   }
 
   while tasks.yield_now() {
@@ -136,7 +134,8 @@ fn Server.join(edit self, sender: net.Peer, given_cookie: [u8], token: Str) -> S
 fn Server.owner_of(self, token: Str, sender: net.Peer) -> Person {
   connection = Datagrams.accept_sender(@socket, sender) else fail Refusal.try_later
   match auth_throttle.verify_token_text(connection, token, @tokens) {
-    :valid(name) => @roster.person_named(name) else panic("each token's owner is in the roster")
+    :valid(name) =>
+      @studio.roster.person_named(name) else panic("each token's owner is in the roster")
     :invalid => fail Refusal.bad_token
     :try_later => fail Refusal.try_later
   }

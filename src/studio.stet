@@ -4,7 +4,7 @@ import sha256
 import ./audio { Frame, PersonId, Route, Samples, Voice }
 import ./jitter
 import ./mixer { Ear, Role, Volumes }
-import ./roster { Person }
+import ./roster { Person, Roster }
 
 const session_timeout = 5s
 
@@ -41,13 +41,22 @@ pub data Mix<Address> { address: Address, session: Session, samples: Samples }
 
 // The server's addresses are net.Peers, which tests can't make.
 pub type Studio<Address> {
-  broadcast_volumes: Volumes,
+  pub readonly roster: Roster,
   members: Map<PersonId, Member<Address>> = Map(),
 
   // These outlast their sessions, since a delayed join's cookie can too.
   latest_logins: Map<PersonId, Login<Address>> = Map(),
 }
   claim every id, member in @members { member.ear.owner == id }
+  claim every method except [member] { @roster == old @roster }
+
+  // Each ear has its owner's role from the studio file, which decides if it can hear talkback.
+  claim every id, member in @members { @roster.gives_role(id, member.ear.role) }
+
+  // The broadcast listens to the circuits that the studio file puts on air, and to no others.
+  claim every _, member in @members {
+    if member.ear.role == :broadcast { @roster.is_just_on_air(member.ear.volumes) }
+  }
 
   // No address is sent two people's mixes.
   claim every id, member in @members {
@@ -56,9 +65,7 @@ pub type Studio<Address> {
     }
   }
 
-pub fn Studio.new<Address>(broadcast_volumes: Volumes) -> Studio<Address> {
-  Studio { broadcast_volumes }
-}
+pub fn Studio.new<Address>(roster: Roster) -> Studio<Address> { Studio { roster } }
 
 // Starts a session, which replaces any other of this person's or at this address. So a device that
 // rejoins as the broadcast isn't still sent a host's private talkback.
@@ -69,6 +76,8 @@ pub fn Studio.join<Address: Equal + Plain>(
   key: SessionKey,
   now: Duration,
 ) -> Session {
+  proved require @roster.people.has(person)
+
   if edit @members.get(person.id) is some(member) and member.login == login {
     member.last_heard_at = now
     return Session { person: person.id, key: member.key }
@@ -80,7 +89,7 @@ pub fn Studio.join<Address: Equal + Plain>(
   }
 
   var ear = Ear(person.id, person.role)
-  if person.role == :broadcast { ear.subscribe(@broadcast_volumes) }
+  if person.role == :broadcast { ear.subscribe(@roster.broadcast_volumes()) }
   @members.retain((_, member) => member.login.address != login.address)
   @members[person.id] = Member { login, key, last_heard_at: now, ear }
   @latest_logins[person.id] = login

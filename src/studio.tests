@@ -48,9 +48,12 @@ fn Model.heard_by(edit self, listener: Who) -> List<Int> {
   totals.map(total => (F64(total) / 400.0 + 0.5).floor().to_int_clamped(-32_768, 32_767))
 }
 
+fn person(who: Who) -> Person { Person { id: who, name: "{who}", role: roles[who] } }
+
 // A person's address is their id.
 type Trial {
-  studio: Studio<u8> = Studio(volumes([100, 100])),
+  studio: Studio<u8> =
+    Studio(Roster { people: List.filled_by(6, who => person(u8(who))), on_air: [0, 1] }),
   model: Model = Model {},
   joins: Int = 0,
 }
@@ -63,8 +66,7 @@ fn Trial.caller(edit self, who: Who) -> Caller {
 
 fn Trial.join(edit self, who: Who) {
   @joins += 1
-  person = Person { id: who, name: "{who}", role: roles[who] }
-  _ = @studio.join(person, Login { address: who, hello_at: @joins * 1ms }, key(), 0s)
+  _ = @studio.join(person(who), Login { address: who, hello_at: @joins * 1ms }, key(), 0s)
   @model.sent.retain(sent => sent.speaker != who)
   @model.ducked_until[who] = 0
   if roles[who] != :broadcast { @model.percents[who] = [0; 3] }
