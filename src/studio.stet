@@ -58,6 +58,12 @@ pub type Studio<Address> {
     if member.ear.role == :broadcast { @roster.is_just_on_air(member.ear.volumes) }
   }
 
+  // A session's login is remembered until that person joins again.
+  claim every id, member in @members {
+    @latest_logins.get(id) is some(latest) and identical(latest, member.login)
+  }
+  claim every method except [join, member] { identical(@latest_logins, old @latest_logins) }
+
   // No address is sent two people's mixes.
   claim every id, member in @members {
     every other_id, other in @members {
@@ -66,6 +72,17 @@ pub type Studio<Address> {
   }
 
 pub fn Studio.new<Address>(roster: Roster) -> Studio<Address> { Studio { roster } }
+
+spec fn Studio.is_joined_by<Address: Equal>(self, id: PersonId, login: Login<Address>) -> Bool {
+  @members.get(id) is some(member) and member.login == login
+}
+
+// Whether a login is newer than that person's latest, and than anyone's latest at that address.
+spec fn Studio.is_newest<Address: Equal>(self, id: PersonId, login: Login<Address>) -> Bool {
+  every other_id, other in @latest_logins {
+    other.hello_at < login.hello_at or (other_id != id and other.address != login.address)
+  }
+}
 
 // Starts a session, which replaces any other of this person's or at this address. So a device that
 // rejoins as the broadcast isn't still sent a host's private talkback.
@@ -77,6 +94,34 @@ pub fn Studio.join<Address: Equal + Plain>(
   now: Duration,
 ) -> Session {
   proved require @roster.people.has(person)
+
+  spec is_repeat = (old self).is_joined_by(person.id, login)
+  claim succeeds == (is_repeat or (old self).is_newest(person.id, login))
+  claim if fails { identical(self, old self) }
+  claim if succeeds {
+    result.person == person.id
+      and @members.get(person.id) is some(member)
+      and member.key == result.key
+      and if is_repeat {
+        identical(member, Member { ..(old @members)[person.id], last_heard_at: now })
+      } else {
+        identical(member.login, login) and member.key == key and member.ear.role == person.role
+      }
+  }
+
+  // A delayed join never disturbs a newer session, and no join disturbs a bystander's.
+  claim every id, member in old @members {
+    is_bystander = id != person.id and member.login.address != login.address
+    if is_bystander or member.login.hello_at > login.hello_at {
+      @members.get(id) is some(kept) and identical(kept, member)
+    }
+  }
+
+  // Nobody else is let in, or has their login forgotten.
+  claim every id, _ in @members { id == person.id or (old @members).has(id) }
+  claim every id: PersonId {
+    id == person.id or identical(@latest_logins.get(id), (old @latest_logins).get(id))
+  }
 
   if edit @members.get(person.id) is some(member) and member.login == login {
     member.last_heard_at = now
