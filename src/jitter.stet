@@ -19,6 +19,7 @@ pub type Buffer {
   }
   claim every number, _ in @waiting { number <= @newest_received }
   claim @newest_received <= Size.largest()
+  claim @last_played <= @newest_received
 
 pub fn Buffer.new() -> Buffer { Buffer {} }
 
@@ -26,12 +27,38 @@ fn Buffer.is_on_schedule(self, number: Size, overdue_ticks: Size) -> Bool {
   @playhead is some(due) and due <= number < due + overdue_ticks + window
 }
 
+spec fn Buffer.is_new(self, number: Int) -> Bool {
+  number > @last_played and not @waiting.has(number)
+}
+
+// Its tick hasn't been played, and is less than 8 ticks away by the clock.
+spec fn Buffer.is_in_time(self, number: Int, overdue_ticks: Int) -> Bool {
+  @playhead is some(due) and 0 <= number - due < 8 + overdue_ticks
+}
+
+// The frame that's waiting to play after this many ticks.
+pub spec fn Buffer.frame_after(self, ticks: Int) -> Frame? { @waiting.get((try @playhead) + ticks) }
+
 // `overdue_ticks` have had their time, but haven't been played yet. Their frames are still here
 // because the server is late, and that mustn't look like a speaker who has run ahead.
 pub fn Buffer.add(edit self, number: Size, frame: Frame, overdue_ticks: Size = 0) {
   claim @last_played == old @last_played
   claim every other, kept in @waiting {
     (old @waiting).get(other) == kept or (other == number and kept == frame)
+  }
+
+  // A new frame is kept if it's in time for its tick, or is the speaker's newest.
+  spec is_in_time = (old self).is_in_time(number, overdue_ticks)
+  claim if (old self).is_new(number) and (is_in_time or number > old @newest_received) {
+    @waiting.get(number) == frame
+  }
+
+  // Only a newest frame that isn't in time can change the timing or push out another frame. It
+  // then plays on the third tick.
+  claim if is_in_time or number <= old @newest_received {
+    @playhead == old @playhead and every other, kept in old @waiting { @waiting.get(other) == kept }
+  } else {
+    @frame_after(2) == frame
   }
 
   if number <= @last_played or @waiting.has(number) { return }
@@ -59,6 +86,11 @@ pub spec fn Buffer.due_frame(self) -> Frame? { @waiting.get(try @playhead) }
 pub fn Buffer.play(edit self) -> Frame? {
   claim result == (old self).due_frame()
 
+  // Every other frame is kept, and comes one tick closer.
+  claim every ticks: Size {
+    if ticks > 0 { @frame_after(ticks - 1) == (old self).frame_after(ticks) }
+  }
+
   // No frame is played twice or out of order.
   claim if result is some(frame) {
     @last_played > old @last_played and (old @waiting).get(@last_played) == frame
@@ -73,4 +105,17 @@ pub fn Buffer.play(edit self) -> Frame? {
   frame = try @waiting.swap_remove(due)
   @last_played = due
   frame
+}
+
+// These let a caller's claims say that it did nothing to a buffer but this one call.
+pub fn Buffer.after_add(self, number: Size, frame: Frame, overdue_ticks: Size) -> Buffer {
+  var buffer = self
+  buffer.add(number, frame, overdue_ticks)
+  buffer
+}
+
+pub fn Buffer.after_play(self) -> Buffer {
+  var buffer = self
+  _ = buffer.play()
+  buffer
 }

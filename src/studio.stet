@@ -204,6 +204,13 @@ pub fn Studio.talk(edit self, caller: Caller, number: Size, frame: Frame, overdu
   claim if succeeds and frame.route is :private(_) { @members[caller.id].ear.role == :producer }
   claim if fails { identical(self, old self) }
 
+  // Anyone but the broadcast can talk on circuits, and a producer to any host who has joined.
+  spec role = (old @members).get(caller.id)?.ear.role
+  claim succeeds == match frame.route {
+    :circuits(_) => role != :broadcast
+    :private(host) => role == :producer and (old @members).get(host)?.ear.role == :host
+  }
+
   // A frame can't be passed off as someone else's, which would let its speaker hear it.
   claim every id: PersonId {
     id == caller.id or identical(@members.get(id), (old @members).get(id))
@@ -216,6 +223,11 @@ pub fn Studio.talk(edit self, caller: Caller, number: Size, frame: Frame, overdu
         queued == frame or (old @members)[caller.id].frames.holds(queued)
       }
     }
+  }
+
+  claim if succeeds and (old @members).get(caller.id) is some(before) {
+    frames = before.frames.after_add(number, frame, overdue_ticks)
+    identical(@members[caller.id], Member { ..before, frames })
   }
 
   if not may_talk(@member(caller).ear.role, frame.route) { fail Refusal.not_allowed }
@@ -242,6 +254,19 @@ pub fn Studio.tick<Address: Plain>(edit self) -> List<Mix<Address>> {
       and member.ear.duck_ticks_left == before.ear.next_duck_ticks((old self).due_voices())
   }
 
+  // Nobody goes without a mix, everyone's buffer moves on by one tick, and nobody's volumes change.
+  claim every id, before in old @members {
+    @members.get(id) is some(member)
+      and identical(member, Member {
+        ..before,
+        ear: member.ear,
+        frames: before.frames.after_play(),
+      })
+      and member.ear.volumes == before.ear.volumes
+  }
+
+  claim result.map(mix => mix.session.person) == (old @members).keys()
+
   voices = @play_frames()
   for _, edit member in @members { member.ear.update_ducking(voices) }
   @mixes(voices)
@@ -255,6 +280,10 @@ spec fn Studio.due_voices(self) -> [Voice] {
 fn Studio.play_frames(edit self) -> List<Voice> {
   claim result == (old self).due_voices()
   claim result.size <= audio.max_people
+  claim every id, before in old @members {
+    @members.get(id) is some(member)
+      and identical(member, Member { ..before, frames: before.frames.after_play() })
+  }
 
   proof pigeonhole_in_range(@members.keys(), id => Int(id), 0, audio.max_people)
   var voices = List<Voice>()
