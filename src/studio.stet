@@ -141,6 +141,12 @@ pub fn Studio.join<Address: Equal + Plain>(
   Session { person: person.id, key }
 }
 
+spec fn Studio.has_same_others<Address>(self, before: Studio<Address>, id: PersonId) -> Bool {
+  every other: PersonId {
+    other == id or identical(@members.get(other), before.members.get(other))
+  }
+}
+
 // A member whose session has just been checked. Everything that a member does needs one.
 pub check Caller { pub id: PersonId }
 
@@ -157,6 +163,16 @@ pub fn Studio.authenticate<Address: Equal>(
       and joined.key == session.key)
   claim if succeeds { result.id == session.person }
 
+  // A wrong guess changes nothing, and its refusal doesn't say which part was wrong.
+  claim if fails { fails :no_session and identical(self, old self) }
+  claim @has_same_others(old self, session.person)
+  claim if succeeds {
+    identical(@members[session.person], Member {
+      ..(old @members)[session.person],
+      last_heard_at: now,
+    })
+  }
+
   edit member = @members.get(session.person) else fail Refusal.no_session
   is_genuine = member.login.address == sender and sha256.constant_time_eq(member.key, session.key)
   if not is_genuine { fail Refusal.no_session }
@@ -165,15 +181,43 @@ pub fn Studio.authenticate<Address: Equal>(
   Caller { id: session.person }
 }
 
-pub fn Studio.leave(edit self, caller: Caller) { _ = @members.swap_remove(caller.id) }
+pub fn Studio.leave(edit self, caller: Caller) {
+  claim not @members.has(caller.id) and @has_same_others(old self, caller.id)
+
+  _ = @members.swap_remove(caller.id)
+}
 
 // Ends the sessions of those who have sent nothing for too long, and returns who they were.
 pub fn Studio.expire_sessions(edit self, now: Duration) -> List<PersonId> {
+  claim every id: PersonId {
+    if (old @members).get(id) is some(member) and now - member.last_heard_at < 5s {
+      identical(@members.get(id), (old @members).get(id))
+    } else {
+      not @members.has(id)
+    }
+  }
+
   expired = @members.filter_map((id, member) => {
     if now - member.last_heard_at >= session_timeout { id } else { none }
   })
 
-  for id in expired { _ = @members.swap_remove(id) }
+  prove every id in expired {
+    @members.get(id) is some(member) and now - member.last_heard_at >= 5s
+  }
+
+  prove every id, member in @members { now - member.last_heard_at < 5s or expired.has(id) }
+  for done, id in expired {
+    invariant every other: PersonId {
+      if expired[..done].has(other) {
+        not @members.has(other)
+      } else {
+        identical(@members.get(other), (old @members).get(other))
+      }
+    }
+
+    _ = @members.swap_remove(id)
+  }
+
   expired
 }
 
@@ -184,6 +228,18 @@ fn Studio.member<Address>(self, caller: Caller) -> edit Member<Address> {
 // Replaces all of the caller's volumes, unless a later revision has overtaken this one. Returns the
 // revision that's now in force.
 pub fn Studio.subscribe(edit self, caller: Caller, revision: Size, volumes: Volumes) -> Size {
+  claim succeeds == ((old @members).get(caller.id)?.ear.role != :broadcast)
+  claim if fails { identical(self, old self) }
+  claim @has_same_others(old self, caller.id)
+  claim if succeeds and (old @members).get(caller.id) is some(before) {
+    member = @members[caller.id]
+    current: Int = before.subscription_revision else -1
+    result == max(revision, current)
+      and member.ear.volumes == (if revision > current { volumes } else { before.ear.volumes })
+      and member.ear.duck_ticks_left == before.ear.duck_ticks_left
+      and identical(member, Member { ..before, ear: member.ear, subscription_revision: result })
+  }
+
   edit member = @member(caller)
   if member.ear.role == :broadcast { fail Refusal.not_allowed }
   if member.subscription_revision is some(current) and current >= revision { return current }
@@ -212,9 +268,7 @@ pub fn Studio.talk(edit self, caller: Caller, number: Size, frame: Frame, overdu
   }
 
   // A frame can't be passed off as someone else's, which would let its speaker hear it.
-  claim every id: PersonId {
-    id == caller.id or identical(@members.get(id), (old @members).get(id))
-  }
+  claim @has_same_others(old self, caller.id)
 
   // It's queued just as it came, so a private frame stays private.
   claim if succeeds {
