@@ -29,6 +29,12 @@ type Server {
 
 // Serves until the task is canceled or the socket fails.
 pub fn run(socket: net.Socket, roster: Roster, tokens: config.Tokens) {
+  // There's no way around the functions whose claims say who's let in and what's sent.
+  claim never uses Studio.join except [Server.join]
+  claim never uses Studio.talk except [Server.handle]
+  claim never uses Udp except [Server.send, Udp.receive, Udp.receive_now]
+  claim never uses Server.send except [Server.handle, Server.send_mixes]
+
   var server = Server {
     socket,
     cookies: cookie.Signer(),
@@ -90,6 +96,10 @@ fn Server.receive_until(edit self, deadline: Duration) {
 
 // Frames that arrived in time mustn't count as missing because the server itself was late.
 fn Server.receive_backlog(edit self) {
+  // It handles everything that's waiting, or else five frames for each of 128 people.
+  claim Server.handle.calls.size >= 5 * 128
+    or (last Udp.receive_now returned outcome and outcome is not :ok(_, _))
+
   for _ in 0..max_backlog {
     var datagram = List<u8>()
     :ok(_, sender) = Udp.receive_now(@socket, edit datagram, wire.max_datagram_size) else return
@@ -102,10 +112,30 @@ fn Server.expire_sessions(edit self) {
 }
 
 fn Server.send_mixes(edit self, tick: Size) {
+  // Each mix of one tick is sent once, to its own address.
+  claim Studio<net.Peer>.tick.calls.size == 1 and Server.send.calls.size == @studio.member_count()
+  claim before Server.send(_, receiver, reply) {
+    last Studio<net.Peer>.tick returned mixes
+      and mixes.get(Server.send.calls.size) is some(mix)
+      and receiver == mix.address
+      and reply == :mix(mix.session, tick, mix.samples)
+  }
+
   for mix in @studio.tick() { @send(mix.address, :mix(mix.session, tick, mix.samples)) }
 }
 
 fn Server.handle(edit self, sender: net.Peer, datagram: [u8]) {
+  // An answer goes only to whoever asked, and never has sound in it.
+  claim before Server.send(_, receiver, reply) { receiver == sender and reply is not :mix(_, _, _) }
+
+  // A frame is queued as it was sent, for the person whose session came with it from that address.
+  claim before Studio<net.Peer>.talk(_, caller, number, frame, _) {
+    wire.decode(datagram) is some(:command(session, command))
+      and command == :talk(number, frame)
+      and caller.id == session.person
+      and Studio<net.Peer>.authenticate(_, session, sender, _) returned _
+  }
+
   // Only requests get a reply. Two servers that refused each other's refusals would never stop.
   request = wire.decode(datagram) else return
   answer = @answer(sender, request) catch refusal { return @send(sender, :refused(refusal)) }
@@ -121,6 +151,18 @@ fn Server.answer(edit self, sender: net.Peer, request: Request) -> Reply? {
 }
 
 fn Server.join(edit self, sender: net.Peer, given_cookie: [u8], token: Str) -> Session {
+  // Nobody joins without their own token, and a cookie for the address that gets their mixes.
+  claim before Studio<net.Peer>.join(_, person, _, _, _) {
+    last auth_throttle.verify_token_text(_, token, _) returned :valid(name) and name == person.name
+  }
+
+  claim before Studio<net.Peer>.join(_, _, login, _, _) {
+    login.address == sender
+      and last cookie.Signer.verify(_, given_cookie, address, _) returned issued_at
+      and address == address_of(sender)
+      and issued_at == login.hello_at
+  }
+
   now = @uptime()
   hello_at = @cookies.verify(given_cookie, address_of(sender), now) else fail Refusal.bad_cookie
   person = @owner_of(token, sender)
@@ -160,6 +202,8 @@ fn Server.obey(edit self, caller: Caller, command: Command) -> Reply? {
 // A datagram that can't be sent is lost like any other, which clients already allow for. Waiting
 // long for room would hold up everyone's sound.
 fn Server.send(self, receiver: net.Peer, reply: Reply) {
+  claim before Udp.reply(_, to, bytes) { to == receiver and bytes == wire.encode(reply) }
+
   datagram = wire.encode(reply)
   _ = tasks.limit_waits(audio.tick, () => Udp.reply(@socket, receiver, datagram))
 }

@@ -73,6 +73,8 @@ pub type Studio<Address> {
 
 pub fn Studio.new<Address>(roster: Roster) -> Studio<Address> { Studio { roster } }
 
+pub spec fn Studio.member_count(self) -> Int { @members.size }
+
 spec fn Studio.is_joined_by<Address: Equal>(self, id: PersonId, login: Login<Address>) -> Bool {
   @members.get(id) is some(member) and member.login == login
 }
