@@ -1,7 +1,7 @@
 // Reads and writes datagrams. Each begins with "TB", the protocol's version and a byte for its
 // kind.
 import cursor { Cursor }
-import ./audio { Frame, PersonId, Route, Samples, circuit_count, frame_size }
+import ./audio { Circuits, Frame, PersonId, Route, Samples, circuit_count, frame_size }
 import ./cookie
 import ./mixer { Volume, Volumes }
 import ./studio { Refusal, Session, session_key_size }
@@ -28,6 +28,20 @@ pub type Reply =
 
 type Malformed {}
 
+spec fn are_bits_of(circuits: Circuits, mask: u32) -> Bool {
+  every c in 0..circuit_count { circuits[c] == (((mask >> c) & 1) == 1) }
+}
+
+spec fn sample_at(bytes: [u8], at: Int) -> Int {
+  unsigned = 256 * (bytes.get(at) else 0) + (bytes.get(at + 1) else 0)
+  if unsigned < 32_768 { unsigned } else { unsigned - 65_536 }
+}
+
+spec fn ends_with_samples(bytes: [u8], samples: Samples) -> Bool {
+  start = bytes.size - 960
+  start >= 0 and every i in 0..480 { samples[i] == sample_at(bytes, start + 2 * i) }
+}
+
 // Returns none for anything but exactly one well-formed request.
 pub fn decode(datagram: [u8]) -> Request? {
   // A private datagram is never read as a frame for a circuit, or for another host.
@@ -35,6 +49,18 @@ pub fn decode(datagram: [u8]) -> Request? {
     request is :command(_, :talk(_, frame))
       and frame.route is :private(host)
       and datagram.get(29) == host
+  }
+
+  // A frame is on just the circuits that its datagram names.
+  claim if result is some(:command(_, :talk(_, frame))) and frame.route is :circuits(circuits) {
+    datagram.get(3) == 0x06 and datagram.be32(29) is some(mask) and are_bits_of(circuits, mask)
+  }
+
+  // Its sender, number and samples are the datagram's too.
+  claim if result is some(:command(session, :talk(number, frame))) {
+    datagram.get(4) == session.person
+      and datagram.be64(21) == u64(number)
+      and ends_with_samples(datagram, frame.samples)
   }
 
   var fields = cursor.new(try datagram.strip_prefix(prefix))
@@ -90,12 +116,33 @@ fn read_private(edit fields: Cursor) -> Route { :private(read_person(edit fields
 fn read_talk<E>(edit fields: Cursor, read_route: fn(edit Cursor) -> Route fails E) -> Command {
   number = read_number(edit fields)
   route = read_route(edit fields)
+  :talk(number, Frame { route, samples: read_samples(edit fields) })
+}
+
+fn read_samples(edit fields: Cursor) -> Samples {
+  spec bytes = old fields.rest
+  claim succeeds == (bytes.size >= 960)
+  claim if succeeds {
+    fields.rest == bytes[960..] and every i in 0..480 { result[i] == sample_at(bytes, 2 * i) }
+  }
+
   var samples: Samples = [0; frame_size]
-  for edit sample in samples { sample = i16.wrap(fields.be16()) }
-  :talk(number, Frame { route, samples })
+  for done in 0..frame_size {
+    invariant 2 * done <= bytes.size and fields.rest == bytes[2 * done..]
+    invariant every i in 0..done { samples[i] == sample_at(bytes, 2 * i) }
+
+    samples[done] = i16.wrap(fields.be16())
+  }
+
+  samples
 }
 
 pub fn encode(reply: Reply) -> List<u8> {
+  // A mix's samples go out unchanged, so a clamped one doesn't wrap around on the wire.
+  claim if reply is :mix(_, _, samples) {
+    result.size == 989 and ends_with_samples(result, samples)
+  }
+
   var datagram = copy prefix[..]
   match reply {
     :cookie(bytes) => {
@@ -114,7 +161,7 @@ pub fn encode(reply: Reply) -> List<u8> {
       datagram.push(0x84)
       put_session(edit datagram, session)
       datagram.put_be64(u64(tick))
-      for sample in samples { datagram.put_be16(u16.wrap(sample)) }
+      put_samples(edit datagram, samples)
     }
     :refused(refusal) => datagram.extend([0xff, refusal.code])
   }
@@ -125,4 +172,16 @@ pub fn encode(reply: Reply) -> List<u8> {
 fn put_session(edit datagram: List<u8>, session: Session) {
   datagram.push(session.person)
   datagram.extend(session.key)
+}
+
+fn put_samples(edit datagram: List<u8>, samples: Samples) {
+  spec start = old datagram.size
+  claim datagram.size == start + 960 and ends_with_samples(datagram, samples)
+
+  for done, sample in samples {
+    invariant datagram.size == start + 2 * done
+    invariant every i in 0..done { samples[i] == sample_at(datagram, start + 2 * i) }
+
+    datagram.put_be16(u16.wrap(sample))
+  }
 }
