@@ -341,6 +341,55 @@ test "private frames stay off the air when they're reordered with on-air ones" {
   })
 }
 
+// Sends one datagram at a time, and returns all that comes back, without the random session.
+fn Client.transcript(self, datagrams: [List<u8>]) -> List<List<u8>> {
+  var received = List<List<u8>>()
+  for datagram in datagrams {
+    send(@device, datagram)
+    loop {
+      reply = receive(@device, 1s)
+      expect not reply.is_empty()
+      received.push(reply.replace(@session, ""))
+      if is_mix(reply) { break }
+    }
+  }
+
+  received
+}
+
+// Every kind of request in turn, including some that are refused.
+fn Client.probes(self) -> List<List<u8>> {
+  List.filled_by(20, i => match i % 4 {
+    0 => @frame(i, 1, 100)
+    1 => @private_frame(i, u8(i / 4), 100)
+    2 => packet(0x05, concat([@session, u64(i).be_bytes(), [200; 32]]))
+    else => packet(0x03, concat([[u8(i / 4)], @session[1..]]))
+  })
+}
+
+// What the others are sent while Pat talks privately to Ann, or while she says nothing.
+fn sent_to_outsiders(has_talkback: Bool) -> List<List<List<u8>>> {
+  var transcripts = List<List<List<u8>>>()
+  with_server(() => {
+    clients = ["ann", "pat", "air", "bob", "gus"].map(name => join(name))
+    [ann, pat, ..] = clients else panic("five have joined")
+    talkback = List.filled_by(20, i => {
+      if has_talkback { pat.private_frame(i, 1, 7000) } else { packet(0x03, pat.session) }
+    })
+
+    var parts = clients[2..].map(outsider => outsider.sends(outsider.probes()))
+    parts.push(pat.sends(talkback))
+    transcripts = tasks.map(parts, part => part.client.transcript(part.datagrams))
+    expect ann.converse([]).has(7000) == has_talkback
+  })
+
+  copy transcripts[..3]
+}
+
+test "nobody else can tell from any datagram that a host is being talked to" {
+  expect sent_to_outsiders(has_talkback: true) == sent_to_outsiders(has_talkback: false)
+}
+
 test "a missing frame is silence for that voice alone, and loud voices are clamped" {
   with_server(() => {
     air = join("air")

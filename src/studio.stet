@@ -1,5 +1,7 @@
 // Who has joined, what each of them may do, and what each hears. Nothing here waits or uses the
 // network.
+part secrecy
+
 import sha256
 import ./audio { Frame, PersonId, Route, Samples, Voice }
 import ./jitter

@@ -140,3 +140,33 @@ test "every mix matches the model's" (first_percents: [[Volume; 3]; 6], steps: L
 
   for _ in 0..3 { trial.tick() }
 }
+
+type SmallNumber = Int where 0 <= it < 24
+type ProducerStep = on_air(SmallNumber) | off_air(SmallNumber) | tick
+
+// Returns the mixes of everyone but host 1, while a producer's off-air frames take this route.
+fn heard_by_others(steps: [ProducerStep], off_air: Route) -> List<Mix<u8>> {
+  var trial = Trial {}, heard = List<Mix<u8>>()
+  for who in 0..6 {
+    trial.join(u8(who))
+    trial.subscribe(u8(who), 0, [100; 3])
+  }
+
+  for step in steps + [ProducerStep.tick; 8] {
+    match step {
+      :on_air(number) | :off_air(number) => {
+        route = if step is :on_air(_) { on([0]) } else { off_air }
+        trial.studio.talk(trial.caller(4), number, Frame { route, samples: noise(number) })
+      }
+      :tick => heard.extend(trial.studio.tick().filter(mix => mix.address != 1))
+    }
+  }
+
+  heard
+}
+
+test "to the others, a private frame is a frame on no circuit, however it's reordered" (
+  steps: List<ProducerStep>,
+) {
+  expect heard_by_others(steps, :private(1)) == heard_by_others(steps, on([]))
+}
