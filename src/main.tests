@@ -499,3 +499,16 @@ test "after a crash, a client is told to join again, and can number its frames f
     expect rehearse([air.listens(), ann.sends([ann.frame(0, 1, 7)])])[0] == "0x2 7x1 0x37"
   })
 }
+
+test "a cookie and a session key from before a restart are no good after it" {
+  with_server(() => {
+    Client { device, session: old_session } = join("ann")
+    old_request = join_request(device, token_of("ann"))
+    kill()
+    start([])
+    expect exchange(device, old_request) == refusal(1)
+
+    ann = join_from(device, "ann")
+    expect ann.is_joined() and not accepts_session(ann.device, old_session)
+  })
+}
