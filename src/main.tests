@@ -242,10 +242,14 @@ test "a device that joins as someone else loses its old session" {
 }
 
 test "a delayed copy of a host's join can't take back a device that has become the broadcast" {
+  first_copy_arrived = each(true, false)
   with_server(() => {
     device = new_device()
     anns_join = join_request(device, token_of("ann"))
-    expect exchange(device, anns_join).starts_with(packet(0x82, [1]))
+    if first_copy_arrived {
+      expect exchange(device, anns_join).starts_with(packet(0x82, [1]))
+    }
+
     wait(1s)
     air = join_from(device, "air")
     expect exchange(air.device, anns_join) == refusal(1)
