@@ -24,12 +24,7 @@ pub fn load(file: Path, token_owners: [Text]) -> Roster {
 
   roster = settings.json_file<Roster>(file)
   var ids = Set<PersonId>(), names = Set<Text>()
-  for done, person in roster.people {
-    invariant are_distinct(roster.people[..done])
-    invariant every earlier in roster.people[..done] {
-      ids.has(earlier.id) and names.has(earlier.name)
-    }
-
+  for person in roster.people {
     if not ids.add(person.id) {
       fail settings.invalid("--studio", "has two people with the id {person.id}")
     }

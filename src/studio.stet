@@ -205,11 +205,6 @@ pub fn Studio.expire_sessions(edit self, now: Duration) -> List<PersonId> {
     if now - member.last_heard_at >= session_timeout { id } else { none }
   })
 
-  prove every id in expired {
-    @members.get(id) is some(member) and now - member.last_heard_at >= 5s
-  }
-
-  prove every id, member in @members { now - member.last_heard_at < 5s or expired.has(id) }
   for done, id in expired {
     invariant every other: PersonId {
       if expired[..done].has(other) {

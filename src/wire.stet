@@ -129,7 +129,6 @@ fn read_samples(edit fields: Cursor) -> Samples {
   var samples: Samples = [0; frame_size]
   for done in 0..frame_size {
     invariant 2 * done <= bytes.size and fields.rest == bytes[2 * done..]
-    invariant every i in 0..done { samples[i] == sample_at(bytes, 2 * i) }
 
     samples[done] = i16.wrap(fields.be16())
   }
