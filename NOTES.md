@@ -1,6 +1,7 @@
 # Notes
 
 ## Open questions for the owner
+- **May private frames affect the timing of the same producer's on-air frames?** Here they can, which falls short of rule 2's "in any way". Both kinds share one count and one buffer, which keeps them in order, as rule 5 asks. So a private frame that restarts the producer's timing, as after a network stall, can move or drop their on-air frames, just as a silent frame would. None of its sound gets out. Separate buffers would stop that, but a host could then hear the two kinds out of order.
 - **What is the broadcast mix made of?** The spec doesn't say. Here it's the circuits that the studio file puts on air, at full volume.
 - **How loud is a voice that arrives on two circuits?** Here it's heard once, at the louder of the listener's two volumes. Adding them would make a person jump in level by pressing a second key.
 - **Are any circuits restricted?** Here hosts, guests and producers may all talk on and listen to any circuit. So a producer who talks on an on-air circuit is on air, and a guest can listen to the crew.
