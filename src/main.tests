@@ -475,6 +475,27 @@ test "every frame that arrives while the server is late is heard on its tick" {
   })
 }
 
+test "a voice that starts while the server is late is heard with no gap" {
+  with_server(() => {
+    air = join("air")
+    ann = join("ann")
+    air.skip_mixes()
+    _ = air.next_mix()
+    _ = tasks.sleep(1ms)
+    _ = tasks.all(
+      () => main_host().pause(55ms),
+      () => {
+        _ = tasks.sleep(51ms)  // Five ticks are overdue by now.
+        for number in 1..=5 {
+          send(ann.device, ann.frame(number, 1, i16(number)))
+          _ = tasks.sleep(10ms)
+        }
+      },
+    )
+    expect air.converse([])[..13] == [0, 0, 0, 0, 0, 0, 0, 1, 2, 3, 4, 5, 0]
+  })
+}
+
 test "mixes stop after five seconds with no request, and keep-alives prevent that" {
   with_server(() => {
     air = join("air")
