@@ -496,6 +496,38 @@ test "a voice that starts while the server is late is heard with no gap" {
   })
 }
 
+type Millis = Int where 0 <= it < 60
+
+test "wherever a short stall falls, a voice is heard whole, and at most a tick later" (
+  stall: Millis,
+  starts_after: Millis,
+  has_jitter: Bool,
+) {
+  with_server(() => {
+    air = join("air")
+    ann = join("ann")
+    air.skip_mixes()
+    _ = air.next_mix()
+    _ = tasks.sleep(500us)  // So no frame arrives just as a tick is due.
+    _ = tasks.all(
+      () => {
+        _ = tasks.sleep(9ms)
+        main_host().pause(stall * 1ms)
+      },
+      () => tasks.map_index(12, i => {
+        jitter = if has_jitter and i == 9 { 19ms } else { 0ms }
+        _ = tasks.sleep(starts_after * 1ms + i * 10ms + jitter)
+        send(ann.device, ann.frame(i, 1, i16(i + 1)))
+      }),
+    )
+
+    levels = air.converse([])
+    first = levels.find(1) else panic("the first frame wasn't heard")
+    expect 2 <= first - starts_after / 10 <= 3
+    expect levels[first..first + 12] == List.filled_by(12, i => i16(i + 1))
+  })
+}
+
 test "mixes stop after five seconds with no request, and keep-alives prevent that" {
   with_server(() => {
     air = join("air")
