@@ -17,7 +17,7 @@
 
 ## Other rules
 PROTOCOL.md has the rules for clients.
-- A voice is first heard on the third tick after it arrives, which is 20 to 30 ms, so that later frames can be late or out of order.
+- A voice is first heard on the third tick after it arrives, which is 20 to 30 ms, so that later frames can be late or out of order. If it arrives while the server is late, the wait counts from when its newest frame is read.
 - A frame that misses its tick is dropped, unless it's the speaker's newest. Then their timing starts again from it, as it does if the newest is 8 or more frames ahead of the one that's due by the clock.
 - After a network stall, a voice can stay up to 80 ms behind until its speaker stops sending for a moment.
 - A sum is rounded to the nearest sample, and halves go up.

@@ -10,7 +10,8 @@ const window = 8
 
 pub type Buffer {
   waiting: Map<Int, Frame> = Map(),
-  playhead: Int? = none,  // the number that's due at the next tick, or none during a pause
+  playhead: Int? = none,  // the number that's due next, or none during a pause
+  held_ticks: Size = 0,   // how many overdue ticks are to pass before the playhead moves
   newest_received: Int = -1,
   last_played: Int = -1,
 }
@@ -19,7 +20,7 @@ pub type Buffer {
   }
   claim every number, _ in @waiting { number <= @newest_received }
   claim @newest_received <= Size.largest()
-  claim @last_played <= @newest_received
+  claim -1 <= @last_played <= @newest_received
 
 pub fn Buffer.new() -> Buffer { Buffer {} }
 
@@ -37,7 +38,9 @@ spec fn Buffer.is_in_time(self, number: Int, overdue_ticks: Int) -> Bool {
 }
 
 // The frame that's waiting to play after this many ticks.
-pub spec fn Buffer.frame_after(self, ticks: Int) -> Frame? { @waiting.get((try @playhead) + ticks) }
+pub spec fn Buffer.frame_after(self, ticks: Int) -> Frame? {
+  if ticks < @held_ticks { none } else { @waiting.get((try @playhead) + ticks - @held_ticks) }
+}
 
 // `overdue_ticks` have had their time, but haven't been played yet. Their frames are still here
 // because the server is late, and that mustn't look like a speaker who has run ahead.
@@ -53,12 +56,15 @@ pub fn Buffer.add(edit self, number: Size, frame: Frame, overdue_ticks: Size = 0
     @waiting.get(number) == frame
   }
 
-  // Only a newest frame that isn't in time can change the timing or push out another frame. It
-  // then plays on the third tick.
+  // Only a newest frame that isn't in time can restart the timing or push out another frame. It
+  // then plays on the third tick by the clock. Any other frame can only shorten a hold, and never
+  // so much that the speaker's newest frame has less of a wait.
   claim if is_in_time or number <= old @newest_received {
-    @playhead == old @playhead and every other, kept in old @waiting { @waiting.get(other) == kept }
+    @playhead == old @playhead
+      and 0 <= old @held_ticks - @held_ticks <= @newest_received - old @newest_received
+      and every other, kept in old @waiting { @waiting.get(other) == kept }
   } else {
-    @frame_after(2) == frame
+    @frame_after(overdue_ticks + 2) == frame
   }
 
   if number <= @last_played or @waiting.has(number) { return }
@@ -70,6 +76,12 @@ pub fn Buffer.add(edit self, number: Size, frame: Frame, overdue_ticks: Size = 0
     restart_at = number - delay
     @playhead = restart_at
     @waiting.retain((other, _) => other >= restart_at)
+
+    // This frame may have come after the overdue ticks' time, so they mustn't use up its delay.
+    @held_ticks = overdue_ticks
+  } else if number > @newest_received {
+    // Each further frame shows that the first one came a tick sooner than that.
+    @held_ticks = max(@held_ticks - (number - @newest_received), 0)
   }
 
   @waiting[number] = frame
@@ -80,7 +92,7 @@ pub spec fn Buffer.holds(self, frame: Frame) -> Bool {
   any _, kept in @waiting { kept == frame }
 }
 
-pub spec fn Buffer.due_frame(self) -> Frame? { @waiting.get(try @playhead) }
+pub spec fn Buffer.due_frame(self) -> Frame? { @frame_after(0) }
 
 // Moves on by one tick, and returns its frame, or none for silence.
 pub fn Buffer.play(edit self) -> Frame? {
@@ -96,6 +108,11 @@ pub fn Buffer.play(edit self) -> Frame? {
     @last_played > old @last_played and (old @waiting).get(@last_played) == frame
   } else {
     @last_played == old @last_played
+  }
+
+  if @held_ticks > 0 {
+    @held_ticks -= 1
+    return none
   }
 
   due = try @playhead
