@@ -24,13 +24,19 @@ fn send(socket: net.Socket, kind: u8, body: [u8]) {
   if Udp.write(socket, packet(kind, body)) is not :sent { panic("couldn't send") }
 }
 
+fn next_datagram(socket: net.Socket) -> List<u8> {
+  var datagram = List<u8>()
+  outcome = tasks.limit_waits(10s, () => Udp.receive(socket, edit datagram, 2000))
+  if outcome is not :ok(_, _) { panic("no reply") }
+  if datagram[3] == 0xff { panic("a request was refused") }
+  datagram
+}
+
 // Returns the body of the next datagram of this kind.
 fn receive(socket: net.Socket, kind: u8) -> List<u8> {
   tasks.limit_waits(10s, () => {
     loop {
-      var datagram = List<u8>()
-      if Udp.receive(socket, edit datagram, 2000) is not :ok(_, _) { panic("no reply") }
-      if datagram[3] == 0xff { panic("a request was refused") }
+      datagram = next_datagram(socket)
       if datagram[3] == kind { return copy datagram[4..] }
     }
   })
@@ -41,10 +47,13 @@ fn join(id: Int, port: net.Port) -> Client {
   send(socket, 0x01, [0; 40])
   send(socket, 0x02, concat([receive(socket, 0x81), "{id}-{token_suffix}"]))
   session = receive(socket, 0x82)
-  send(socket, 0x05, concat([session, [0; 8], [200; 32]]))
-  _ = receive(socket, 0x83)
-  Client { id, socket, session }
+  client = Client { id, socket, session }
+  client.subscribe()
+  _ = receive(client.socket, 0x83)
+  client
 }
+
+fn Client.subscribe(self) { send(@socket, 0x05, concat([@session, [0; 8], [200; 32]])) }
 
 fn Client.samples(self) -> List<u8> {
   var bytes = List<u8>()
@@ -89,6 +98,20 @@ fn Client.converse(self) -> Int {
   frames_heard.sum()
 }
 
+// Two requests wait in a stopped server's socket, with junk between them. It has to answer both
+// before its next tick. A simulated socket can't show this, since it skips any amount of junk.
+fn Client.check_backlog(self, server: exec.Child, junk_size: Size) {
+  if Exec.signal(server, :stop, group: false) is not :done { panic("the server didn't pause") }
+  _ = tasks.sleep(40ms)
+  @subscribe()
+  for _ in 0..100 { send(@socket, 0x00, List.filled(junk_size, u8(0))) }
+  @subscribe()
+  if Exec.signal(server, :cont, group: false) is not :done { panic("the server didn't resume") }
+
+  _ = receive(@socket, 0x83)
+  if next_datagram(@socket)[3] != 0x83 { panic("a tick ran before the backlog was read") }
+}
+
 fn main() {
   program = Env.get("PROGRAM") else panic("PROGRAM isn't set")
   port = settings.port("PORT") else panic("PORT isn't set")
@@ -107,6 +130,8 @@ fn main() {
   :started(server) =
     exec.start(command, exec.Start { output: :pipe }) else panic("the server didn't start")
   if Exec.stream(server, :output)?.next() is none { panic("the server didn't start") }
+
+  for junk_size in [1000, 1500] { join(0, port).check_backlog(server, junk_size) }
 
   clients = List.filled_by(people, id => join(id, port))
   heard = tasks.map(clients, client => client.converse()).sum()
