@@ -100,6 +100,9 @@ fn Server.receive_backlog(edit self) {
   claim Server.handle.calls.size >= 5 * 128
     or (last Udp.receive_now returned outcome and outcome is not :ok(_, _))
 
+  // No read drops a datagram for its size. After many of those it would wrongly answer :empty.
+  claim before Udp.receive_now(_, _, max_bytes) { max_bytes >= u16.max_value() }
+
   for _ in 0..max_backlog {
     var datagram = List<u8>()
     :ok(_, sender) = Udp.receive_now(@socket, edit datagram, wire.max_datagram_size) else return
