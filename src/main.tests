@@ -206,6 +206,17 @@ test "a join needs the right token, and a fresh cookie for its own address" {
   })
 }
 
+test "the longest token that the server starts with can join" {
+  with_server(() => {
+    token = "a".repeat(16_384)
+    kill()
+    start(["TOKENS=ann:{token}"])
+    ann = new_device()
+    expect exchange(ann, join_request(ann, token.repeat(3))) == refusal(2)
+    expect exchange(ann, join_request(ann, token)).starts_with(packet(0x82, [1]))
+  })
+}
+
 test "a session works only from its address, with its key, for its person" {
   with_server(() => {
     ann = join("ann")

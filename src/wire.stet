@@ -8,8 +8,8 @@ import ./studio { Refusal, Session, session_key_size }
 
 const prefix: [u8; 3] = ['T', 'B', 1]
 
-// The most that UDP carries in one Ethernet frame. Every datagram of the protocol is smaller.
-pub const max_datagram_size = 1472
+// No UDP datagram is larger, since its length has 16 bits.
+pub const max_datagram_size = 65_535
 
 pub type Request = hello | join(cookie: List<u8>, token: Text) | command(Session, Command)
 
