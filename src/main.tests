@@ -1,5 +1,6 @@
 // These tests run the real main on a simulated network and clock. They build and read datagrams
 // without src/wire.stet, so that they notice a change to the protocol.
+import fake_net
 import net
 import sim
 import tasks
@@ -183,6 +184,17 @@ test "SIGTERM stops the server cleanly" {
   })
 }
 
+test "the server exits with 1 if its socket fails, but not if a datagram is refused" {
+  is_closed = each(true, false)
+  with_server(() => {
+    since = checkpoint()
+    Udp.receive.answer_next(if is_closed { :closed } else { :refused })
+    wait(50ms)
+    expect since.was_logged("the socket failed") == is_closed
+    expect since.exit_codes() == if is_closed { [1] } else { [] }
+  })
+}
+
 test "a person joins with their token, and stays until they leave" {
   with_server(() => {
     gus = join("gus")
@@ -214,6 +226,30 @@ test "the longest token that the server starts with can join" {
     ann = new_device()
     expect exchange(ann, join_request(ann, token.repeat(3))) == refusal(2)
     expect exchange(ann, join_request(ann, token)).starts_with(packet(0x82, [1]))
+  })
+}
+
+// The simulated network has no route back to a public address, so this looks at what was sent.
+fn reply_sent_for(device: net.Socket, datagram: [u8]) -> List<u8> {
+  earlier_replies = Udp.reply.calls.size
+  send(device, datagram)
+  _ = tasks.sleep(1us)
+  Udp.reply.calls[earlier_replies].args.bytes
+}
+
+fn try_token_from(address: Str, token: Str) -> List<u8> {
+  fake_net.at(address)
+  device = new_device()
+  reply_sent_for(device, packet(0x02, concat([reply_sent_for(device, hello())[4..], token])))
+}
+
+test "a public address that keeps guessing is told to try later, and locks nobody out" {
+  eve = fake_net.nth_address(1)
+  with_server(() => {
+    for _ in 0..30 { expect try_token_from(eve, "guess") == refusal(2) }
+    expect try_token_from(eve, "guess") == refusal(3)
+    expect try_token_from(fake_net.nth_address(3), "guess") == refusal(2)
+    expect try_token_from(eve, token_of("ann")).starts_with(packet(0x82, [1]))
   })
 }
 
