@@ -3,6 +3,7 @@
 import fake_net
 import net
 import sim
+import sockets { Datagrams }
 import tasks
 import server/scenarios { checkpoint, kill, main_host, run_command, send_sigterm, start, wait }
 
@@ -250,6 +251,33 @@ test "a public address that keeps guessing is told to try later, and locks nobod
     expect try_token_from(eve, "guess") == refusal(3)
     expect try_token_from(fake_net.nth_address(3), "guess") == refusal(2)
     expect try_token_from(eve, token_of("ann")).starts_with(packet(0x82, [1]))
+  })
+}
+
+// Sends from the same port every time, so that only the IP address differs.
+fn reply_sent_to(address: Str, datagram: [u8]) -> List<u8> {
+  fake_net.at(address)
+  device = net.listen_udp("0.0.0.0", 5000)
+  expect Datagrams.connect(device, "127.0.0.1", 8090) is :done
+  reply_sent_for(device, datagram)
+}
+
+test "a cookie is no good at the same port of another IP address" {
+  with_server(() => {
+    request = packet(0x02, concat([reply_sent_to("10.0.0.7", hello())[4..], token_of("ann")]))
+    expect reply_sent_to("10.0.0.8", request) == refusal(1)
+    expect reply_sent_to("10.0.0.7", request).starts_with(packet(0x82, [1]))
+  })
+}
+
+test "a session's five seconds count from its join, however old its cookie is" {
+  with_server(() => {
+    ann = new_device()
+    request = join_request(ann, token_of("ann"))
+    wait(9s)
+    welcome = exchange(ann, request)
+    wait(1s)
+    expect accepts_session(ann, welcome[4..])
   })
 }
 
