@@ -32,6 +32,7 @@ pub fn run(socket: net.Socket, roster: Roster, tokens: config.Tokens) {
   // There's no way around the functions whose claims say who's let in and what's sent.
   claim never uses Studio.join except [Server.join]
   claim never uses Studio.talk except [Server.handle]
+  claim never uses Studio.tick except [Server.send_mixes]
   claim never uses Udp except [Server.send, Udp.receive, Udp.receive_now]
   claim never uses Server.send except [Server.handle, Server.send_mixes]
 

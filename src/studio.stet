@@ -38,6 +38,14 @@ type Member<Address> {
   frames: jitter.Buffer = jitter.Buffer(),
 }
 
+// Nothing is left over from an earlier session.
+spec fn Member.is_fresh(self) -> Bool {
+  @subscription_revision is none
+    and identical(@frames, jitter.Buffer())
+    and @ear.duck_ticks_left == 0
+    and (@ear.role == :broadcast or every volume in @ear.volumes { volume == 0 })
+}
+
 // One tick of sound for one member.
 pub data Mix<Address> { address: Address, session: Session, samples: Samples }
 
@@ -109,7 +117,11 @@ pub fn Studio.join<Address: Equal + Plain>(
       and if is_repeat {
         identical(member, Member { ..(old @members)[person.id], last_heard_at: now })
       } else {
-        identical(member.login, login) and member.key == key and member.ear.role == person.role
+        identical(member.login, login)
+          and member.key == key
+          and member.ear.role == person.role
+          and member.last_heard_at == now
+          and member.is_fresh()
       }
   }
 
@@ -298,6 +310,7 @@ pub fn Studio.tick<Address: Plain>(edit self) -> List<Mix<Address>> {
   claim every mix in result {
     @members.get(mix.session.person) is some(member)
       and identical(mix.address, member.login.address)
+      and mix.session.key == member.key
       and mix.samples == member.ear.mix((old self).due_voices())
   }
 
