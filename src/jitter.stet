@@ -45,7 +45,7 @@ pub spec fn Buffer.frame_after(self, ticks: Int) -> Frame? {
 // `overdue_ticks` have had their time, but haven't been played yet. Their frames are still here
 // because the server is late, and that mustn't look like a speaker who has run ahead.
 pub fn Buffer.add(edit self, number: Size, frame: Frame, overdue_ticks: Size = 0) {
-  claim @last_played == old @last_played
+  claim @last_played == old @last_played and @newest_received == max(old @newest_received, number)
   claim every other, kept in @waiting {
     (old @waiting).get(other) == kept or (other == number and kept == frame)
   }
@@ -101,6 +101,12 @@ pub fn Buffer.play(edit self) -> Frame? {
   // Every other frame is kept, and comes one tick closer.
   claim every ticks: Size {
     if ticks > 0 { @frame_after(ticks - 1) == (old self).frame_after(ticks) }
+  }
+
+  // The timing outlasts the newest frame by 8 ticks, so that a few lost frames don't restart it.
+  claim @newest_received == old @newest_received
+  claim if old @playhead is some(due) and due < @newest_received + 8 {
+    @playhead == if old @held_ticks > 0 { due } else { due + 1 }
   }
 
   // No frame is played twice or out of order.
