@@ -38,7 +38,7 @@ Each message is one UDP datagram. It begins with the bytes `T`, `B` and 1 (the v
 |-|-|
 | 1 | The cookie is wrong or expired, a later join has overtaken this one, or this join's session has already ended. Say hello again |
 | 2 | The token is wrong |
-| 3 | The token can't be checked now, as after many wrong ones. Try later |
+| 3 | The token can't be checked now, as after many wrong ones from a public address. Try later |
 | 4 | There's no such session at this address. Join again |
 | 5 | This role may not do that |
 | 6 | That person isn't a host, or hasn't joined, so nobody heard the frame |
@@ -48,5 +48,5 @@ Each message is one UDP datagram. It begins with the bytes `T`, `B` and 1 (the v
 - **Use one socket for one person.** A join ends that person's other session, and any other session at that address and port.
 - **Send something every second or so.** A session ends after 5 seconds with no request, even the broadcast's.
 - **Subscribe after each join.** A session starts with no circuits. Each subscribe replaces all of the volumes, and needs a higher revision than the last.
-- **Add 1 to the number for each frame,** with one count for both kinds of talk. It can start anywhere. During a pause it may stop or keep counting, but to go back takes a new session.
+- **Add 1 to the number for each frame,** with one count for both kinds of talk, and one frame of either kind for each 10 ms. It can start anywhere. During a pause it may stop or keep counting, but to go back takes a new session.
 - **Play mixes in the order of their ticks,** and ignore any that have another session. One is sent on every tick, even if it's silent.

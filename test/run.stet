@@ -1,6 +1,7 @@
 // Runs the built server at its largest size, on real sockets: 128 people who all talk at once on
 // all 32 circuits. A busy machine may make frames late, so their share is reported and not judged.
-// But every mix has to be exactly right for the frames that are in it.
+// But every mix has to be exactly right for the frames that are in it. Before that, it
+// checks how a late server reads a real socket.
 import exec
 import io
 import net
