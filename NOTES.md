@@ -2,12 +2,6 @@
 
 ## Open questions for the owner
 - **May private frames affect the timing of the same producer's on-air frames?** Here they can, which falls short of rule 2's "in any way". Both kinds share one count and one buffer, which keeps them in order, as rule 5 asks. So a private frame that restarts the producer's timing, as after a network stall, can move or drop their on-air frames, just as a silent frame would. If four on-air frames and then four private ones arrive at once, the broadcast loses all four. None of its sound gets out. Separate buffers would stop that, but a host could then hear the two kinds out of order.
-- **What is the broadcast mix made of?** The spec doesn't say. Here it's the circuits that the studio file puts on air, at full volume.
-- **How loud is a voice that arrives on two circuits?** Here it's heard once, at the louder of the listener's two volumes. Adding them would make a person jump in level by pressing a second key.
-- **Are any circuits restricted?** Here hosts, guests and producers may all talk on and listen to any circuit. So a producer who talks on an on-air circuit is on air, and a guest can listen to the crew.
-- **Is the studio's network trusted?** Here everyone needs a token, but nothing is encrypted. Whoever can capture the traffic can hear private talkback and copy tokens. Whoever can reach the port needs no token to flood it, which crowds out everyone's frames. Wrong tokens are only limited from public addresses, so a short token can be guessed from inside. The alternative is encryption, a least size for tokens, and a firewall in front.
-- **Should a voice get back its allowance for late frames?** Here it only does when its timing restarts. A slow clock, or a 20 ms pause in which the count stops, can use it all up, and then each frame that's overtaken by the next is silence. Getting it back would mean putting a short gap in the voice.
-- **Does anyone have a microphone and an earpiece on separate devices?** Here a person has one session. Two devices would need two ids, and the earpiece would then be sent its wearer's own voice. The studio file could pair such ids.
 
 ## Rules that must always hold
 1. I never hear my own voice, however my circuits overlap.
@@ -19,8 +13,14 @@
 
 ## Other rules
 PROTOCOL.md has the rules for clients.
+- The broadcast is the circuits that the studio file puts on air, at full volume.
+- A voice on several circuits is heard once, at the loudest of the listener's volumes for them.
+- No circuit is restricted. So a producer who talks on an on-air circuit is on air, and a guest can listen to the crew.
+- The network is trusted. There's no encryption and no defence against a flood, and a short token gets only a warning.
+- A person has one id and one session. Someone who uses two ids counts as two people.
 - A voice is first heard on the third tick after it arrives, which is 20 to 30 ms, so that later frames can be late or out of order. If it arrives while the server is late, the wait counts from when its newest frame is read.
 - A frame that misses its tick is dropped, unless it's the speaker's newest. Then their timing starts again from it, as it does if the newest is 8 or more frames ahead of the one that's due by the clock.
+- A voice gets its allowance for late frames back only when its timing restarts.
 - After a network stall or skipped ticks, a voice can stay up to 80 ms behind until its speaker stops sending for a moment.
 - A sum is rounded to the nearest sample, and halves go up.
 - Ducking starts and ends at once, with no fade. Two producers who talk to one host don't duck each other.
