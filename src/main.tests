@@ -420,6 +420,91 @@ test "private frames stay off the air when they're reordered with on-air ones" {
   })
 }
 
+type Kind = on_air | for_ann
+
+// Frames that Pat sends together, between one tick and the next.
+data Burst { after_tick: Int, kind: Kind, numbers: List<Int> }
+
+// Returns the levels that the broadcast and Ann hear on ticks 1 to 40, up to their last sound.
+// Frame n has the level 100 * (n + 1).
+fn heard_on_air_and_by_ann(bursts: [Burst]) -> (Text, Text) {
+  var levels = List.filled(4, List<i16>())
+  with_server(() => {
+    var clients: List<Client> = [join("air")]
+    for name in ["ann", "bob", "pat"] { clients.push(join_and_subscribe(name, [100])) }
+    pat = clients[3]
+    start_on_next_tick(clients)
+    for tick in 0..40 {
+      for burst in bursts.filter(burst => burst.after_tick == tick) {
+        for number in burst.numbers {
+          level = i16(100 * (number + 1))
+          send(pat.device, match burst.kind {
+            :on_air => pat.frame(number, 1, level)
+            :for_ann => pat.private_frame(number, 1, level)
+          })
+        }
+      }
+
+      for i, client in clients { levels[i].push(client.next_mix().1) }
+    }
+  })
+
+  [air, ann, bob, pat] = levels.map(up_to_last_sound) else panic("four have joined")
+  expect bob == air and pat == ""
+  (air, ann)
+}
+
+// Waits for a tick, and leaves none of the clients with a mix to read.
+fn start_on_next_tick(clients: [Client]) {
+  clients[0].skip_mixes()
+  _ = clients[0].next_mix()
+  _ = tasks.map(clients, client => client.skip_mixes())
+}
+
+fn up_to_last_sound(levels: [i16]) -> Text {
+  last = levels.find_last_where(level => level != 0) else return ""
+  levels[..=last].map(level => "{level}").join(" ")
+}
+
+test "a line on air and then a cue are both heard whole when they arrive together" {
+  (air, ann) = heard_on_air_and_by_ann([
+    Burst { after_tick: 0, kind: :on_air, numbers: [0, 1, 2, 3] },
+    Burst { after_tick: 0, kind: :for_ann, numbers: [4, 5, 6, 7] },
+  ])
+  expect air == "0 0 100 200 300 400" and ann == "0 0 525 650 775 900"
+}
+
+test "a cue doesn't move a later frame on air to another tick" {
+  (air, ann) = heard_on_air_and_by_ann([
+    Burst { after_tick: 0, kind: :for_ann, numbers: [0] },
+    Burst { after_tick: 3, kind: :on_air, numbers: [1] },
+  ])
+  expect air == "0 0 0 0 0 200" and ann == "0 0 100 0 0 50"
+}
+
+test "a cue and then a line on air are both heard whole when they arrive together" {
+  (air, ann) = heard_on_air_and_by_ann([
+    Burst { after_tick: 0, kind: :for_ann, numbers: [0, 1, 2, 3] },
+    Burst { after_tick: 0, kind: :on_air, numbers: [4, 5, 6, 7] },
+  ])
+  expect air == "0 0 500 600 700 800" and ann == "0 0 225 350 475 600"
+}
+
+test "a cue in the middle of a steady line is heard in its place" {
+  (air, ann) = heard_on_air_and_by_ann(List.filled_by(6, n => {
+    Burst { after_tick: n, kind: if n is 2 | 3 { :for_ann } else { :on_air }, numbers: [n] }
+  }))
+
+  expect air == "0 0 100 200 0 0 500 600" and ann == "0 0 100 200 300 400 125 150"
+}
+
+test "a number that a cue has used is still new on air, and each plays once" {
+  cue = Burst { after_tick: 0, kind: :for_ann, numbers: [0] }
+  line = Burst { after_tick: 0, kind: :on_air, numbers: [0] }
+  (air, ann) = heard_on_air_and_by_ann([cue, line, cue, line])
+  expect air == "0 0 100" and ann == "0 0 125"
+}
+
 // Sends one datagram at a time, and returns all that comes back, without the random session.
 fn Client.transcript(self, datagrams: [List<u8>]) -> List<List<u8>> {
   var received = List<List<u8>>()

@@ -1,6 +1,6 @@
 // Compares the studio with a slow model that's written from the spec and README.md.
 import random
-import ./helpers { on, volumes }
+import ./helpers { on, steady, volumes }
 import ./mixer { Volume }
 
 // A person's id is their place in this list.
@@ -139,6 +139,30 @@ test "every mix matches the model's" (first_percents: [[Volume; 3]; 6], steps: L
   }
 
   for _ in 0..3 { trial.tick() }
+}
+
+test "a host hears both kinds of frame from 127 producers on one tick, in one exact sum" {
+  (level, expected) = each((2, 381), (32_767, 32_767), (-32_768, -32_768))
+  people = List.filled_by(128, id => {
+    Person { id: u8(id), name: "{id}", role: if id == 0 { :host } else { :producer } }
+  })
+
+  var studio = Studio<PersonId>(Roster { people, on_air: [0] })
+  for joiner in people {
+    login = Login { address: joiner.id, hello_at: 0s }
+    caller = studio.authenticate(studio.join(joiner, login, key(), 0s), login.address, 0s)
+    if joiner.role == :host {
+      _ = studio.subscribe(caller, 0, volumes([200]))
+    } else {
+      studio.talk(caller, 0, steady(on([0]), i16(level)))
+      studio.talk(caller, 1, steady(:private(0), i16(level)))
+    }
+  }
+
+  for tick in 1..=5 {
+    hosts_mix = studio.tick().first_where(mix => mix.address == 0)?.samples
+    expect hosts_mix == [if tick == 3 { i16(expected) } else { 0 }; 480]
+  }
 }
 
 type SmallNumber = Int where 0 <= it < 24
