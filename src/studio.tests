@@ -1,4 +1,4 @@
-// Compares the studio with a slow model that's written from the spec and README.md.
+// Compares the studio with a slow model that's written from the spec, README.md and NOTES.md.
 import random
 import ./helpers { on, steady, volumes }
 import ./mixer { Volume }
@@ -9,19 +9,79 @@ const roles: [Role; 6] = [:broadcast, :host, :host, :guest, :producer, :producer
 type Who = u8 where it < 6
 type Destination = circuits([Bool; 3]) | person(Who)
 
+fn Destination.is_private(self) -> Bool { self is :person(_) }
+
+fn Destination.route(self) -> Route {
+  match self {
+    :circuits(is_on) => on([0, 1, 2].filter(c => is_on[c]))
+    :person(host) => :private(host)
+  }
+}
+
+type Producer = Who where it >= 4
+type Host = Who where 1 <= it <= 2
+type Lead = Int where -10 <= it <= 10
+type FewFrames = Int where 1 <= it <= 9
+
+// A producer's frames that arrive together, for a host or else on air. Their numbers start `lead`
+// ahead of the clock, so several bursts make losses, repeats and overtaken frames.
+data Burst { speaker: Producer, host: Host?, lead: Lead, count: FewFrames }
+
+// The clock starts here, so that no lead makes a number negative.
+const first_tick = 10
+
+fn Burst.numbers(self, now: Int) -> List<Int> { List.filled_by(@count, i => now + @lead + i) }
+
+fn Burst.destination(self) -> Destination {
+  if @host is some(host) { :person(host) } else { :circuits([true, false, false]) }
+}
+
 type Step =
   | subscribe(Who, [Volume; 3])
   | rejoin(Who)
   | talk([Destination?; 6], seed: u16)  // says where each person's frame goes, and takes one tick
+  | bursts(List<Burst>)                 // takes one tick too
   | pause(ticks: u8)
 
-data Sent { speaker: Who, destination: Destination, samples: Samples, due: Int }
+data Sent { speaker: Who, number: Int, destination: Destination, samples: Samples, due: Int }
 
 type Model {
-  now: Int = 0,
+  now: Int = first_tick,
   sent: List<Sent> = [],
   percents: [[Volume; 3]; 6] = [[100, 100, 0], [0; 3], [0; 3], [0; 3], [0; 3], [0; 3]],
   ducked_until: [Int; 6] = [0; 6],
+}
+
+fn Sent.shares_timing_with(self, other: Sent) -> Bool {
+  @speaker == other.speaker and @destination.is_private() == other.destination.is_private()
+}
+
+// The tick that a frame has if it keeps in step with this one.
+fn Sent.tick_for(self, number: Int) -> Int { @due + number - @number }
+
+fn Model.receive(edit self, speaker: Who, number: Int, destination: Destination, samples: Samples) {
+  now = @now
+  frame = Sent { speaker, number, destination, samples, due: now + 2 }
+  earlier = @sent.filter(sent => sent.shares_timing_with(frame))
+  if earlier.any(sent => sent.number == number or (sent.number > number and sent.due < now)) {
+    return
+  }
+
+  if earlier.max_by(sent => sent.number) is some(newest) {
+    due = newest.tick_for(number)
+    has_paused = now > newest.due + 8
+    if now <= due < now + 8 and not has_paused { return @sent.push(Sent { ..frame, due }) }
+    if number < newest.number { return }
+  }
+
+  // The timing starts again, and a waiting frame is lost if that leaves it no tick.
+  @sent = @sent.filter_map(sent => {
+    if sent.due < now or not sent.shares_timing_with(frame) { return sent }
+    due = frame.tick_for(sent.number)
+    if due >= now { Sent { ..sent, due } } else { none }
+  })
+
+  @sent.push(frame)
 }
 
 fn Model.heard_by(edit self, listener: Who) -> List<Int> {
@@ -82,21 +142,22 @@ fn Trial.subscribe(edit self, who: Who, revision: Size, percents: [Volume; 3]) {
   }
 }
 
-fn Trial.talk(edit self, speaker: Who, destination: Destination, samples: Samples) {
-  route: Route = match destination {
-    :circuits(is_on) => on([0, 1, 2].filter(c => is_on[c]))
-    :person(host) => :private(host)
-  }
-
+fn Trial.talk(edit self, speaker: Who, number: Size, destination: Destination, samples: Samples) {
   caller = @caller(speaker)
-  frame = Frame { route, samples }
+  frame = Frame { route: destination.route(), samples }
   if roles[speaker] == :broadcast or (destination is :person(_) and roles[speaker] != :producer) {
-    expect @studio.talk(caller, @model.now, frame) fails :not_allowed
+    expect @studio.talk(caller, number, frame) fails :not_allowed
   } else if destination is :person(host) and roles[host] != :host {
-    expect @studio.talk(caller, @model.now, frame) fails :no_such_host
+    expect @studio.talk(caller, number, frame) fails :no_such_host
   } else {
-    @studio.talk(caller, @model.now, frame)
-    @model.sent.push(Sent { speaker, destination, samples, due: @model.now + 2 })
+    @studio.talk(caller, number, frame)
+    @model.receive(speaker, number, destination, samples)
+  }
+}
+
+fn Trial.send_burst(edit self, burst: Burst, seed: Int) {
+  for number in burst.numbers(@model.now) {
+    @talk(burst.speaker, number, burst.destination(), noise(1000 * seed + number))
   }
 }
 
@@ -129,16 +190,20 @@ test "every mix matches the model's" (first_percents: [[Volume; 3]; 6], steps: L
       :rejoin(who) => trial.join(who)
       :talk(destinations, seed) => {
         for who, destination in destinations {
-          trial.talk(u8(who), destination else continue, noise(who + seed))
+          trial.talk(u8(who), trial.model.now, destination else continue, noise(who + seed))
         }
 
+        trial.tick()
+      }
+      :bursts(bursts) => {
+        for seed, burst in bursts { trial.send_burst(burst, seed) }
         trial.tick()
       }
       :pause(ticks) => for _ in 0..ticks % 30 { trial.tick() }
     }
   }
 
-  for _ in 0..3 { trial.tick() }
+  for _ in 0..9 { trial.tick() }
 }
 
 test "a host hears both kinds of frame from 127 producers on one tick, in one exact sum" {
@@ -165,32 +230,54 @@ test "a host hears both kinds of frame from 127 producers on one tick, in one ex
   }
 }
 
-type SmallNumber = Int where 0 <= it < 24
-type ProducerStep = on_air(SmallNumber) | off_air(SmallNumber) | tick
+type FewTicks = Int where 0 <= it <= 6
 
-// Returns the mixes of everyone but host 1, while a producer's off-air frames take this route.
-fn heard_by_others(steps: [ProducerStep], off_air: Route) -> List<Mix<u8>> {
-  var trial = Trial {}, heard = List<Mix<u8>>()
+// A burst, how late the server is when it's read, and how many ticks pass before the next.
+data Arrival { burst: Burst, overdue_ticks: FewTicks, ticks_after: FewTicks }
+
+// Returns every tick's mixes when everyone listens at this volume, and only some bursts are sent.
+fn mixes_for(arrivals: [Arrival], volume: Volume, is_sent: fn(Burst) -> Bool) -> List<Mix<u8>> {
+  var trial = Trial {}, mixes = List<Mix<u8>>(), now = first_tick
   for who in 0..6 {
     trial.join(u8(who))
-    trial.subscribe(u8(who), 0, [100; 3])
+    trial.subscribe(u8(who), 0, [volume; 3])
   }
 
-  for step in steps + [ProducerStep.tick; 8] {
-    match step {
-      :on_air(number) | :off_air(number) => {
-        route = if step is :on_air(_) { on([0]) } else { off_air }
-        trial.studio.talk(trial.caller(4), number, Frame { route, samples: noise(number) })
+  for index, arrival in arrivals {
+    burst = arrival.burst
+    if is_sent(burst) {
+      for number in burst.numbers(now) {
+        frame = Frame { route: burst.destination().route(), samples: noise(1000 * index + number) }
+        trial.studio.talk(trial.caller(burst.speaker), number, frame, arrival.overdue_ticks)
       }
-      :tick => heard.extend(trial.studio.tick().filter(mix => mix.address != 1))
     }
+
+    for _ in 0..arrival.ticks_after { mixes.extend(trial.studio.tick()) }
+    now += arrival.ticks_after
   }
 
-  heard
+  for _ in 0..20 { mixes.extend(trial.studio.tick()) }
+  mixes
 }
 
-test "to the others, a private frame is a frame on no circuit, however it's reordered" (
-  steps: List<ProducerStep>,
+test "in any traffic, whoever isn't addressed hears just what they would with no private frames" (
+  arrivals: List<Arrival>,
+  is_host_2_addressed: Bool,
 ) {
-  expect heard_by_others(steps, :private(1)) == heard_by_others(steps, on([]))
+  with_cues = mixes_for(arrivals, 100, burst => burst.host != 2 or is_host_2_addressed)
+  without_cues = mixes_for(arrivals, 100, burst => burst.host is none)
+  expect with_cues.size == without_cues.size
+  for i, mix in with_cues {
+    is_addressed = mix.address == 1 or (mix.address == 2 and is_host_2_addressed)
+    if not is_addressed { expect mix == without_cues[i] }
+  }
+}
+
+test "in any traffic, private frames play just as they would with no circuit frames" (
+  arrivals: List<Arrival>,
+) {
+  // With no volume, only the broadcast hears a circuit.
+  with_circuits = mixes_for(arrivals, 0, _ => true).filter(mix => mix.address != 0)
+  cues_alone = mixes_for(arrivals, 0, burst => burst.host is not none)
+  expect with_circuits == cues_alone.filter(mix => mix.address != 0)
 }
