@@ -1,14 +1,14 @@
 # Notes
 
 ## Open questions for the owner
-- **May private frames affect the timing of the same producer's on-air frames?** Here they can, which falls short of rule 2's "in any way". Both kinds share one count and one buffer, which keeps them in order, as rule 5 asks. So a private frame that restarts the producer's timing, as after a network stall, can move or drop their on-air frames, just as a silent frame would. If four on-air frames and then four private ones arrive at once, the broadcast loses all four. None of its sound gets out. Separate buffers would stop that, but a host could then hear the two kinds out of order.
+- **Should a private frame keep its producer's session alive?** Here it does, like any request, or a cue of over 5 s would cut its producer off. So "no private frames" in rule 2 means a producer who stays joined, as by keep-alives.
 
 ## Rules that must always hold
-1. I never hear my own voice, however my circuits overlap.
-2. Private talkback is heard only by the host it's meant for. It never reaches the broadcast, or changes it in any way. (The first question above is the one exception today.)
-3. Voices are added exactly and clamped once at the end, so loud voices never wrap around into noise.
+1. I never hear my own voice, however my circuits overlap, and however many frames play on one tick.
+2. Private talkback is heard only by the host it's meant for. The broadcast, and the mix of anyone whom no private frame addresses, is tick for tick what it would have been with no private frames.
+3. All of a tick's frames are added exactly and clamped once at the end, so loud voices never wrap around into noise.
 4. While a producer talks to me privately, everything else in my ear is lowered, and afterward it comes back by itself.
-5. A missing frame is silence. It holds up nobody else, and no frame is played twice or out of order.
+5. A missing frame is silence. It holds up nobody else, and no frame is played twice, or after a later one of its own kind (circuit or private) from the same session.
 6. Nobody can speak or listen as me without my token, and only a producer can talk privately.
 
 ## Other rules
@@ -18,6 +18,8 @@ PROTOCOL.md has the rules for clients.
 - No circuit is restricted. So a producer who talks on an on-air circuit is on air, and a guest can listen to the crew.
 - The network is trusted. There's no encryption and no defence against a flood, and a short token gets only a warning.
 - A person has one id and one session. Someone who uses two ids counts as two people.
+- The rules of timing, repeats and order apply to a producer's circuit frames and private frames separately, and each kind plays just as it would without the other. Their private frames share one timing, whichever host they're for.
+- So a host may hear one producer's two kinds out of order, or both on one tick. The private frame is then heard in full and the circuit frame is ducked, in the same sum.
 - A voice is first heard on the third tick after it arrives, which is 20 to 30 ms, so that later frames can be late or out of order. If it arrives while the server is late, the wait counts from when its newest frame is read.
 - A frame that misses its tick is dropped, unless it's the speaker's newest. Then their timing starts again from it, as it does if the newest is 8 or more frames ahead of the one that's due by the clock.
 - A voice gets its allowance for late frames back only when its timing restarts.

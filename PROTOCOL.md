@@ -48,6 +48,6 @@ Each message is one UDP datagram. It begins with the bytes `T`, `B` and 1 (the v
 - **Use one socket for one person.** A join ends that person's other session, and any other session at that address and port.
 - **Send something every second or so.** A session ends after 5 seconds with no request, even the broadcast's.
 - **Subscribe after each join.** A session starts with no circuits. Each subscribe replaces all of the volumes, and needs a higher revision than the last.
-- **Add 1 to the number for each frame,** with one count for both kinds of talk, and one frame of either kind for each 10 ms. It can start anywhere, but to go back takes a new session.
+- **Add 1 to the number for each frame,** with one count for both kinds of talk, and one frame of either kind for each 10 ms. It can start anywhere, but to go back takes a new session. The server times and orders each kind by itself, so a number that one kind has used is still new to the other.
 - **Keep counting through a pause,** by 1 for each 10 ms. The count may stop, but the frames after a short pause then look late. That uses up the voice's 20 ms allowance for frames that really are late or overtaken, and it only comes back when the voice's timing restarts.
 - **Play mixes in the order of their ticks,** and ignore any that have another session. One is sent on every tick, even if it's silent.

@@ -21,3 +21,6 @@ pub data Frame { route: Route, samples: Samples }
 
 // One person's frame for the tick that's being mixed.
 pub data Voice { speaker: PersonId, frame: Frame }
+
+// One tick can play a circuit frame and a private one from each person.
+pub const max_voices = 2 * max_people

@@ -1,5 +1,5 @@
-// A jitter buffer, which turns one speaker's numbered frames into one frame for each tick, however
-// the network loses, repeats, reorders or delays them.
+// A jitter buffer, which turns one speaker's numbered frames of one kind into one frame for each
+// tick, however the network loses, repeats, reorders or delays them.
 import ./audio { Frame }
 
 // How many ticks the first frame is held, so that those after it can be that much later.

@@ -416,7 +416,7 @@ test "private frames stay off the air when they're reordered with on-air ones" {
     private = pat.private_frame(1, 1, -9)
     datagrams: List<List<u8>> = [pat.frame(0, 1, 10), pat.frame(2, 1, 12), private, private]
     heard = rehearse([air.listens(), ann.listens(), pat.sends(datagrams)])
-    expect heard == ["0x2 10x1 0x1 12x1 0x35", "0x3 -9x1 0x36", "0x40"]
+    expect heard == ["0x2 10x1 0x1 12x1 0x35", "0x4 -9x1 0x35", "0x40"]
   })
 }
 

@@ -16,10 +16,10 @@ const duck_ticks = 25
 type Gain = Int where 0 <= it <= 2 * unity_gain
 const unity_gain = 100 * 100
 
-// A sum of samples times their gains. There's room for everyone to be as loud as possible.
+// A sum of samples times their gains. There's room for every voice to be as loud as possible.
 type Total = Int where -max_total <= it <= max_total
 const max_term = 32_768 * 2 * unity_gain
-const max_total = audio.max_people * max_term
+const max_total = audio.max_voices * max_term
 
 // :broadcast is the feed that goes to air. It listens as a person does, but never talks.
 pub type Role = host | guest | producer | broadcast
@@ -104,7 +104,7 @@ spec fn Ear.exact_total(self, voices: [Voice], i: Int) -> Int {
 }
 
 pub fn Ear.mix(self, voices: [Voice]) -> Samples {
-  require voices.size <= audio.max_people
+  require voices.size <= audio.max_voices
   claim every i in 0..frame_size { result[i] == rounded_and_clamped(@exact_total(voices, i)) }
   claim never panics
 
@@ -142,18 +142,18 @@ pub proof fn louder_is_never_quieter(total: Total, larger_total: Total) {
 
 // A mix is just what it would be if its listener had said nothing.
 pub proof fn own_voice_is_left_out(ear: Ear, voices: [Voice]) {
-  require voices.size <= audio.max_people
+  require voices.size <= audio.max_voices
   claim ear.mix(voices) == ear.mix(voices.filter(voice => voice.speaker != ear.owner))
 }
 
 // The broadcast is just what it would be if nobody had talked privately.
 pub proof fn talkback_is_never_broadcast(ear: Ear, voices: [Voice]) {
-  require voices.size <= audio.max_people, ear.role == :broadcast
+  require voices.size <= audio.max_voices, ear.role == :broadcast
   claim ear.mix(voices) == ear.mix(voices.filter(voice => voice.frame.route is not :private(_)))
 }
 
 // The same goes for everyone but the host who's being talked to.
 pub proof fn talkback_is_not_overheard(ear: Ear, voices: [Voice], host: PersonId) {
-  require voices.size <= audio.max_people, ear.owner != host
+  require voices.size <= audio.max_voices, ear.owner != host
   claim ear.mix(voices) == ear.mix(voices.filter(voice => voice.frame.route != :private(host)))
 }

@@ -35,15 +35,23 @@ type Member<Address> {
   last_heard_at: Duration,
   ear: Ear,
   subscription_revision: Size? = none,
-  frames: jitter.Buffer = jitter.Buffer(),
+
+  // Each kind has its own timing, or a cue could cut or shift what its producer says on air.
+  circuit_frames: jitter.Buffer = jitter.Buffer(),
+  private_frames: jitter.Buffer = jitter.Buffer(),
 }
 
 // Nothing is left over from an earlier session.
 spec fn Member.is_fresh(self) -> Bool {
   @subscription_revision is none
-    and identical(@frames, jitter.Buffer())
+    and identical(@circuit_frames, jitter.Buffer())
+    and identical(@private_frames, jitter.Buffer())
     and @ear.duck_ticks_left == 0
     and (@ear.role == :broadcast or every volume in @ear.volumes { volume == 0 })
+}
+
+spec fn Member.holds(self, frame: Frame) -> Bool {
+  @circuit_frames.holds(frame) or @private_frames.holds(frame)
 }
 
 // One tick of sound for one member.
@@ -284,15 +292,21 @@ pub fn Studio.talk(edit self, caller: Caller, number: Size, frame: Frame, overdu
   // It's queued just as it came, so a private frame stays private.
   claim if succeeds {
     every queued: Frame {
-      if @members[caller.id].frames.holds(queued) {
-        queued == frame or (old @members)[caller.id].frames.holds(queued)
+      if @members[caller.id].holds(queued) {
+        queued == frame or (old @members)[caller.id].holds(queued)
       }
     }
   }
 
+  // Only the buffer for its own kind changes.
   claim if succeeds and (old @members).get(caller.id) is some(before) {
-    frames = before.frames.after_add(number, frame, overdue_ticks)
-    identical(@members[caller.id], Member { ..before, frames })
+    if frame.route is :private(_) {
+      private_frames = before.private_frames.after_add(number, frame, overdue_ticks)
+      identical(@members[caller.id], Member { ..before, private_frames })
+    } else {
+      circuit_frames = before.circuit_frames.after_add(number, frame, overdue_ticks)
+      identical(@members[caller.id], Member { ..before, circuit_frames })
+    }
   }
 
   if not may_talk(@member(caller).ear.role, frame.route) { fail Refusal.not_allowed }
@@ -300,10 +314,13 @@ pub fn Studio.talk(edit self, caller: Caller, number: Size, frame: Frame, overdu
     fail Refusal.no_such_host
   }
 
-  @member(caller).frames.add(number, frame, overdue_ticks)
+  match frame.route {
+    :circuits(_) => @member(caller).circuit_frames.add(number, frame, overdue_ticks)
+    :private(_) => @member(caller).private_frames.add(number, frame, overdue_ticks)
+  }
 }
 
-// Plays everyone's next frame, and returns a mix for every member.
+// Plays everyone's next frame of each kind, and returns a mix for every member.
 pub fn Studio.tick<Address: Plain>(edit self) -> List<Mix<Address>> {
   // Each member's address is sent what their own ear makes of the frames that were due.
   claim result.size == @members.size
@@ -320,13 +337,14 @@ pub fn Studio.tick<Address: Plain>(edit self) -> List<Mix<Address>> {
       and member.ear.duck_ticks_left == before.ear.next_duck_ticks((old self).due_voices())
   }
 
-  // Nobody goes without a mix, everyone's buffer moves on by one tick, and nobody's volumes change.
+  // Nobody goes without a mix, every buffer moves on by one tick, and nobody's volumes change.
   claim every id, before in old @members {
     @members.get(id) is some(member)
       and identical(member, Member {
         ..before,
         ear: member.ear,
-        frames: before.frames.after_play(),
+        circuit_frames: before.circuit_frames.after_play(),
+        private_frames: before.private_frames.after_play(),
       })
       and member.ear.volumes == before.ear.volumes
   }
@@ -338,30 +356,43 @@ pub fn Studio.tick<Address: Plain>(edit self) -> List<Mix<Address>> {
   @mixes(voices)
 }
 
-spec fn Studio.due_voices(self) -> [Voice] {
-  @members.entry_list().filter_map(entry => entry.value.frames.due_frame()
-    .map(frame => Voice { speaker: entry.key, frame }))
+spec fn Studio.due_voices(self) -> [Voice] { @due_circuit_voices() + @due_private_voices() }
+
+spec fn Studio.due_circuit_voices(self) -> [Voice] {
+  @members.entry_list().filter_map(entry => due_voice(entry.key, entry.value.circuit_frames))
+}
+
+spec fn Studio.due_private_voices(self) -> [Voice] {
+  @members.entry_list().filter_map(entry => due_voice(entry.key, entry.value.private_frames))
+}
+
+spec fn due_voice(speaker: PersonId, buffer: jitter.Buffer) -> Voice? {
+  buffer.due_frame().map(frame => Voice { speaker, frame })
 }
 
 fn Studio.play_frames(edit self) -> List<Voice> {
   claim result == (old self).due_voices()
-  claim result.size <= audio.max_people
+  claim result.size <= audio.max_voices
   claim every id, before in old @members {
-    @members.get(id) is some(member)
-      and identical(member, Member { ..before, frames: before.frames.after_play() })
+    @members.get(id) is some(member) and identical(member, Member {
+      ..before,
+      circuit_frames: before.circuit_frames.after_play(),
+      private_frames: before.private_frames.after_play(),
+    })
   }
 
   proof pigeonhole_in_range(@members.keys(), id => Int(id), 0, audio.max_people)
-  var voices = List<Voice>()
+  var on_circuits = List<Voice>(), private = List<Voice>()
   for speaker, edit member in @members {
-    if member.frames.play() is some(frame) { voices.push(Voice { speaker, frame }) }
+    if member.circuit_frames.play() is some(frame) { on_circuits.push(Voice { speaker, frame }) }
+    if member.private_frames.play() is some(frame) { private.push(Voice { speaker, frame }) }
   }
 
-  voices
+  on_circuits + private
 }
 
 fn Studio.mixes<Address: Plain>(self, voices: [Voice]) -> List<Mix<Address>> {
-  proved require voices.size <= audio.max_people
+  proved require voices.size <= audio.max_voices
 
   @members.map((person, member) => Mix {
     address: member.login.address,
