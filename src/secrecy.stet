@@ -1,5 +1,5 @@
-// Proves that no reply gives private talkback away. Nothing calls this. The proofs that it's in
-// nobody else's mix are in src/mixer.stet.
+// Proves that private talkback changes no reply, and nobody else's mixes over any number of ticks.
+// Nothing calls this.
 part of studio
 
 pub type Probe =
@@ -43,4 +43,134 @@ pub fn replies_keep_frames_secret(
   before = outcome(studio, probe, sender, now)
   studio.talk(speaker, number, secret_frame) catch _ {}
   outcome(studio, probe, sender, now) == before
+}
+
+pub type Event = talk(speaker: Caller, number: Size, frame: Frame, overdue_ticks: Size) | tick
+
+spec fn Studio.has_no_talkback_for(self, listener: PersonId) -> Bool {
+  every _, member in @members {
+    every frame: Frame {
+      if member.private_frames.holds(frame) { frame.route != :private(listener) }
+    }
+  }
+}
+
+// Whether two studios agree on everything that this listener will hear.
+spec fn sound_alike(a: Studio<u8>, b: Studio<u8>, listener: PersonId) -> Bool {
+  a.members.keys() == b.members.keys()
+    and a.has_no_talkback_for(listener)
+    and b.has_no_talkback_for(listener)
+    and every id, member in a.members {
+      b.members.get(id) is some(twin)
+        and identical(member.circuit_frames, twin.circuit_frames)
+        and member.ear.role == twin.ear.role
+        and (id != listener or identical(member.ear, twin.ear))
+    }
+}
+
+fn talk_in_both(
+  edit real: Studio<u8>,
+  edit quiet: Studio<u8>,
+  listener: PersonId,
+  speaker: Caller,
+  number: Size,
+  frame: Frame,
+  overdue_ticks: Size,
+) {
+  proved require sound_alike(real, quiet, listener)
+  proved require frame.route != :private(listener) or real.members.get(listener)?.ear.role != :host
+  claim sound_alike(real, quiet, listener)
+
+  real.talk(speaker, number, frame, overdue_ticks) catch _ {}
+  if frame.route is :circuits(_) {
+    quiet.talk(speaker, number, frame, overdue_ticks) catch _ {}
+  }
+}
+
+spec fn are_private_for_others(voices: [Voice], listener: PersonId) -> Bool {
+  every voice in voices { voice.frame.route is :private(host) and host != listener }
+}
+
+proof fn talkback_for_others_adds_nothing(ear: Ear, voices: [Voice], talkback: [Voice]) {
+  require voices.size + talkback.size <= audio.max_voices
+  require are_private_for_others(talkback, ear.owner)
+  claim ear.next_duck_ticks(voices + talkback) == ear.next_duck_ticks(voices)
+  claim ear.mix(voices + talkback) == ear.mix(voices)
+}
+
+fn next_mix(edit studio: Studio<u8>, listener: PersonId) -> Samples? {
+  proved require studio.has_no_talkback_for(listener)
+  spec voices = (old studio).due_circuit_voices()
+  claim studio.has_no_talkback_for(listener)
+  claim studio.members.keys() == (old studio).members.keys()
+  claim if (old studio).members.get(listener) is some(before) {
+    ear = studio.members[listener].ear
+    ear.duck_ticks_left == before.ear.next_duck_ticks(voices) and result == ear.mix(voices)
+  } else {
+    result is none
+  }
+
+  spec talkback = studio.due_private_voices()
+  prove are_private_for_others(talkback, listener)
+  mixes = studio.tick()
+  prove voices.size + talkback.size <= audio.max_voices
+  if studio.members.get(listener) is some(member) {
+    proof talkback_for_others_adds_nothing((old studio).members[listener].ear, voices, talkback)
+    proof talkback_for_others_adds_nothing(member.ear, voices, talkback)
+  }
+
+  mixes.first_where(mix => mix.session.person == listener)?.samples
+}
+
+type MemberEntry = MapEntry<PersonId, Member<u8>>
+
+proof fn same_buffers_play_alike(a: [MemberEntry], b: [MemberEntry]) {
+  require a.size == b.size
+  require every i in 0..a.size {
+    a[i].key == b[i].key and identical(a[i].value.circuit_frames, b[i].value.circuit_frames)
+  }
+
+  claim a.filter_map(entry => due_voice(entry.key, entry.value.circuit_frames))
+    == b.filter_map(entry => due_voice(entry.key, entry.value.circuit_frames))
+
+  if a.size > 0 { same_buffers_play_alike(a[..a.size - 1], b[..b.size - 1]) }
+}
+
+fn tick_in_both(edit real: Studio<u8>, edit quiet: Studio<u8>, listener: PersonId) -> Bool {
+  proved require sound_alike(real, quiet, listener)
+  claim sound_alike(real, quiet, listener)
+  claim result
+
+  proof same_buffers_play_alike(real.members.entry_list(), quiet.members.entry_list())
+  prove identical(real.due_circuit_voices(), quiet.due_circuit_voices())
+  next_mix(edit real, listener) == next_mix(edit quiet, listener)
+}
+
+// Whatever frames arrive, and however they fall among the ticks, a listener who isn't a host that
+// they address gets the same mix on every tick as in a studio that's sent no private frames.
+pub fn talkback_changes_no_other_mix(
+  take real: Studio<u8>,
+  events: [Event],
+  listener: PersonId,
+) -> Bool fails nothing {
+  proved require real.has_no_talkback_for(listener)
+  proved require real.members.get(listener)?.ear.role != :host or every event in events {
+    if event is :talk(_, _, frame, _) { frame.route != :private(listener) }
+  }
+
+  claim result
+
+  var quiet = copy real
+  for event in events {
+    invariant sound_alike(real, quiet, listener)
+    invariant real.members.get(listener)?.ear.role == (old real).members.get(listener)?.ear.role
+
+    match event {
+      :talk(speaker, number, frame, overdue_ticks) =>
+        talk_in_both(edit real, edit quiet, listener, speaker, number, frame, overdue_ticks)
+      :tick => if not tick_in_both(edit real, edit quiet, listener) { return false }
+    }
+  }
+
+  true
 }

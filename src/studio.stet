@@ -76,6 +76,13 @@ pub type Studio<Address> {
     if member.ear.role == :broadcast { @roster.is_just_on_air(member.ear.volumes) }
   }
 
+  // No circuit frame ever waits among private ones, where they could affect its timing.
+  claim every _, member in @members {
+    every frame: Frame {
+      if member.private_frames.holds(frame) { frame.route is :private(_) }
+    }
+  }
+
   // A session's login is remembered until that person joins again.
   claim every id, member in @members {
     @latest_logins.get(id) is some(latest) and identical(latest, member.login)
