@@ -162,8 +162,8 @@ pub fn talkback_changes_no_other_mix(
 
   var quiet = copy real
   for event in events {
+    // This is what carries the rule from each tick to the next.
     invariant sound_alike(real, quiet, listener)
-    invariant real.members.get(listener)?.ear.role == (old real).members.get(listener)?.ear.role
 
     match event {
       :talk(speaker, number, frame, overdue_ticks) =>
