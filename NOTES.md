@@ -29,6 +29,7 @@ PROTOCOL.md has the rules for clients.
 - A private frame that's all zeros ducks too, so a producer's device should send them only while its key is held.
 - If the server falls more than 5 ticks behind, it skips the missed ticks, and the mixes' tick numbers show the gap. If it's less late than that, it runs them at once, and frames that arrived meanwhile are still heard.
 - Skipped ticks don't count toward the end of ducking, but do count toward a session's timeout. So after a stall of several seconds, even a client that kept sending may have to join again.
+- A socket with no room holds the server up for at most 10 ms for each datagram, which is then lost.
 - Frames that are still waiting when their speaker leaves or rejoins are dropped.
 - A join is overtaken if the same person's latest join, or anyone's latest join from the same address, had a cookie that was at least as new. That holds even after their session has ended.
 - Nothing is saved. The studio file and the tokens are read at startup, and after a restart everyone joins again.

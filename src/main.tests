@@ -688,6 +688,40 @@ test "wherever a short stall falls, a voice is heard whole, and at most a tick l
   })
 }
 
+// The simulated socket always has room. This one has none for Ann's mixes from tick 100 to 200.
+type FullSocket {}
+
+FullSocket is Udp {
+  forward listen, connect, connect_public, write, write_all, send, send_public
+  forward receive, receive_now, reply_all, close
+
+  fn reply(self, socket: net.Socket, to: net.Peer, bytes: [u8]) -> Udp.reply {
+    if bytes.starts_with(packet(0x84, [1])) and bytes.be64(21) is some(tick) and 100 <= tick < 200 {
+      if tasks.sleep((200 - Int(tick)) * 10ms) is not :woke { return :timed_out }
+    }
+
+    Udp.reply(socket, to, bytes)
+  }
+}
+
+test "a mix that the socket has no room for is given up within 10 ms" with Udp = FullSocket {} {
+  with_server(() => {
+    ann = join("ann")
+    bob = join("bob")
+    while ann.next_mix().0 < 99 {}
+    tick_99_at = Clock.monotonic()
+    bob.skip_mixes()
+
+    // Bob's mix is sent after Ann's, so it waits for as long as hers does.
+    for tick in 100..=200 {
+      expect bob.next_mix().0 == tick
+      expect Clock.monotonic() <= tick_99_at + (tick - 99) * 10ms + 10ms
+    }
+
+    expect ann.next_mix().0 == 200
+  })
+}
+
 test "mixes stop after five seconds with no request, and keep-alives prevent that" {
   with_server(() => {
     air = join("air")
