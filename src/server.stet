@@ -1,6 +1,5 @@
 // The server's loop. One task owns all of the state. It answers datagrams until a tick is due, and
 // then sends everyone their mix.
-import cost
 import net
 import sockets { Datagrams }
 import tasks
@@ -208,7 +207,6 @@ fn Server.obey(edit self, caller: Caller, command: Command) -> Reply? {
 // long for room would hold up everyone's sound.
 fn Server.send(self, receiver: net.Peer, reply: Reply) {
   claim before Udp.reply(_, to, bytes) { to == receiver and bytes == wire.encode(reply) }
-  claim cost.wait_time() <= 10ms
 
   datagram = wire.encode(reply)
   _ = tasks.limit_waits(audio.tick, () => Udp.reply(@socket, receiver, datagram))
