@@ -1,7 +1,7 @@
 # Notes
 
 ## Open questions for the owner
-- **Should a private frame keep its producer's session alive?** Here it does, like any request, or a cue of over 5 s would cut its producer off. So "no private frames" in rule 2 means a producer who stays joined, as by keep-alives.
+- **Should a set that skipped ahead stay rejected for good?** With revision 2 in force, a set with revision 4 changes nothing. But if a cut then takes revision 3, a delayed copy of that set is exactly one more, so it's applied and can undo the cut. The server can't tell it from a new set with the same bytes. So rule 8 relies on producers' devices only adding 1 to a revision that they've been told, as PROTOCOL.md asks. Enforcing that would take another field in the messages.
 
 ## Rules that must always hold
 1. I never hear my own voice, however my circuits overlap, and however many frames play on one tick.
@@ -10,12 +10,21 @@
 4. While a producer talks to me privately, everything else in my ear is lowered, and afterward it comes back by itself.
 5. A missing frame is silence. It holds up nobody else, and no frame is played twice, or after a later one of its own kind (circuit or private) from the same session.
 6. Nobody can speak or listen as me without my token, and only a producer can talk privately.
+7. Nobody is heard on a circuit that they may not talk on, or hears one that they may not listen to, whatever their device sends.
+8. While the server runs, only a producer's set changes a patch. No rejoin, and no delayed or repeated datagram, undoes a cut.
 
 ## Other rules
 PROTOCOL.md has the rules for clients.
 - The broadcast is the circuits that the studio file puts on air, at full volume.
-- A voice on several circuits is heard once, at the loudest of the listener's volumes for them.
-- No circuit is restricted. So a producer who talks on an on-air circuit is on air, and a guest can listen to the crew.
+- A voice on several circuits is heard once, at the loudest of the listener's volumes for those that both of their patches leave.
+- Everyone but a broadcast has a patch: the circuits that they may talk on, and those that they may listen to. It starts as the studio file's lists, where a missing list means all 32 circuits. It outlasts leaving, timing out and rejoining.
+- A `talk` or `listen` list stops the server from starting if it has a circuit out of range, is on a broadcast, or is `null`.
+- A producer may set or get anyone's patch, whether or not they've joined. A host or guest may only get their own.
+- A frame counts on a circuit only if its speaker may talk there both when the server takes it in and on the tick that it plays. So a waiting frame still plays if a cut is lifted before its tick.
+- A frame with no circuit left is silence, and isn't refused. Patches never change a frame's timing, or whether it's a repeat.
+- A circuit that a listener may not listen to counts as volume 0 on that tick. Their subscription is kept, so the volume returns once the circuit is allowed.
+- Patches don't restrict private talkback, or change ducking.
+- Any request with a good session keeps it alive, even if it's then refused. That includes a private frame, a set and a get. So "no private frames" in rule 2 means a producer who stays joined, as by keep-alives.
 - The network is trusted. There's no encryption and no defence against a flood, and a short token gets only a warning.
 - A person has one id and one session. Someone who uses two ids counts as two people.
 - The rules of timing, repeats and order apply to a producer's circuit frames and private frames separately, and each kind plays just as it would without the other. Their private frames share one timing, whichever host they're for.
@@ -32,5 +41,5 @@ PROTOCOL.md has the rules for clients.
 - A socket with no room holds the server up for at most 10 ms for each datagram, which is then lost.
 - Frames that are still waiting when their speaker leaves or rejoins are dropped.
 - A join is overtaken if the same person's latest join, or anyone's latest join from the same address, had a cookie that was at least as new. That holds even after their session has ended.
-- Nothing is saved. The studio file and the tokens are read at startup, and after a restart everyone joins again.
+- Nothing is saved. The studio file and the tokens are read at startup, and after a restart everyone joins again and has the file's patch, at revision 0.
 - A person with no token can't join. A token for a name that isn't in the studio file stops the server from starting.
