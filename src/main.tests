@@ -17,7 +17,8 @@ const studio_file = """
       \{ "id": 1, "name": "ann", "role": "host" },
       \{ "id": 2, "name": "bob", "role": "host" },
       \{ "id": 3, "name": "gus", "role": "guest" },
-      \{ "id": 4, "name": "pat", "role": "producer" }
+      \{ "id": 4, "name": "pat", "role": "producer" },
+      \{ "id": 5, "name": "sam", "role": "producer" }
     ]
   }
   """
@@ -25,7 +26,7 @@ const studio_file = """
 fn token_of(name: Str) -> Text { "{name}-0123456789abcdef" }
 
 fn tokens_setting() -> Text {
-  pairs = ["air", "ann", "bob", "gus", "pat"].map(name => "{name}:{token_of(name)}")
+  pairs = ["air", "ann", "bob", "gus", "pat", "sam"].map(name => "{name}:{token_of(name)}")
   "TOKENS={pairs.join(",")}"
 }
 
@@ -357,6 +358,12 @@ test "the server doesn't start with a mistake in the studio file" {
     (`"id": 2`, `"id": 128`, "id must be at most 127"),
     (`"guest"`, `"star"`, "role must be host, guest, producer or broadcast"),
     ("[0]", "[32]", "must be at most 31"),
+    (`"gus"`, `"gus", "talk": [32]`, "talk must be at most 31"),
+    (`"gus"`, `"gus", "listen": [0, -1]`, "listen must be"),
+    (`"gus"`, `"gus", "talk": null`, "talk is null"),
+    (`"gus"`, `"gus", "takl": []`, "takl"),
+    (`"air"`, `"air", "listen": []`, "a talk or listen list for the broadcast"),
+    (`"air"`, `"air", "talk": [0]`, "a talk or listen list for the broadcast"),
   )
   file = studio_file.replace(right, wrong)
   scenarios.run(main, autostart: false, files: [("studio.json", file)], () => {
@@ -761,5 +768,44 @@ test "a cookie and a session key from before a restart are no good after it" {
 
     ann = join_from(device, "ann")
     expect ann.is_joined() and not accepts_session(ann.device, old_session)
+  })
+}
+
+// Circuit 0 is on air, 1 is the crew's, and 2 is for waiting guests.
+fn file_with_patches() -> Text {
+  studio_file
+    .replace(`"gus"`, `"gus", "talk": [2], "listen": [0, 2]`)
+    .replace(`"pat"`, `"pat", "talk": [1, 2]`)
+}
+
+fn join_everyone() -> List<Client> {
+  ["air", "ann", "bob", "gus", "pat", "sam"].map(name => join(name))
+}
+
+test "the studio file keeps a guest and a producer off the air, and the guest from the crew" {
+  with_server(file_with_patches(), () => {
+    [air, ann, bob, gus, pat, _] = join_everyone() else panic("six have joined")
+    expect ann.subscribe(0, [100; 3]) == subscribed(0)
+    expect gus.subscribe(0, [100; 3]) == subscribed(0)
+    heard = rehearse([
+      air.listens(),
+      gus.sends([gus.frame(0, 0b101, 100)]),
+      ann.listens(),
+      bob.sends([bob.frame(0, 0b001, 10)]),
+      pat.sends([pat.frame(0, 0b011, 1000)]),
+    ])
+    expect heard[..3] == ["0x2 10x1 0x37", "0x2 10x1 0x37", "0x2 1110x1 0x37"]
+  })
+}
+
+test "an empty list in the studio file allows no circuits" {
+  with_server(studio_file.replace(`"gus"`, `"gus", "talk": [], "listen": []`), () => {
+    ann = join_and_subscribe("ann", [100; 32])
+    gus = join_and_subscribe("gus", [100; 32])
+    heard = rehearse([
+      ann.sends([ann.frame(0, 0xffff_ffff, 10)]),
+      gus.sends([gus.frame(0, 0xffff_ffff, 100)]),
+    ])
+    expect heard == ["0x40", "0x40"]
   })
 }

@@ -38,6 +38,16 @@ pub fn Ear.new(owner: PersonId, role: Role) -> Ear { Ear { owner, role } }
 
 pub fn Ear.subscribe(edit self, volumes: Volumes) { @volumes = volumes }
 
+// This ear, with a volume of 0 for each circuit that isn't allowed.
+pub fn Ear.limited_to(self, allowed: Circuits) -> Ear {
+  var volumes: Volumes = [0; circuit_count]
+  for c in 0..circuit_count {
+    volumes[c] = if allowed[c] { @volumes[c] } else { 0 }
+  }
+
+  Ear { ..self, volumes }
+}
+
 // A voice that's on several circuits is heard once, at the loudest of their volumes.
 fn Ear.loudest_volume(self, circuits: Circuits) -> Volume {
   claim every c in 0..circuit_count {

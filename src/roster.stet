@@ -1,12 +1,22 @@
-// The studio file, which says who may join and which circuits are on air.
+// The studio file, which says who may join, their first patches, and which circuits are on air.
 import json { Json }
 import settings
-import ./audio { PersonId, circuit_count }
+import ./audio { Circuits, Patch, PersonId, all_circuits, circuit_count, no_circuits }
 import ./mixer { Role, Volumes }
 
 type CircuitId = u8 where it < circuit_count
 
-pub data Person is Json { id: PersonId, name: Text, role: Role }
+pub data Person {
+  id: PersonId,
+  name: Text,
+  role: Role,
+  talk: List<CircuitId>? = none,
+  listen: List<CircuitId>? = none,
+}
+
+// Whoever writes null may mean no circuits, so it mustn't pass for a missing list, which means all.
+pub Person is Json { null_is_none = false }
+
 pub data Roster is Json { people: List<Person>, on_air: List<CircuitId> }
 
 spec fn are_distinct(people: [Person]) -> Bool {
@@ -32,6 +42,10 @@ pub fn load(file: Path, token_owners: [Text]) -> Roster {
     if not names.add(person.name) {
       fail settings.invalid("--studio", "has two people called {person.name}")
     }
+
+    if person.role == :broadcast and (person.talk is not none or person.listen is not none) {
+      fail settings.invalid("--studio", "has a talk or listen list for the broadcast {person.name}")
+    }
   }
 
   if not token_owners.all(name => names.has(name)) {
@@ -48,6 +62,26 @@ pub fn Roster.person_named(self, name: Str) -> read Person? {
 
 pub spec fn Roster.gives_role(self, id: PersonId, role: Role) -> Bool {
   any person in @people { person.id == id and person.role == role }
+}
+
+fn allowed_by(list: List<CircuitId>?) -> Circuits {
+  listed = list else return all_circuits
+  var circuits = no_circuits
+  for circuit in listed { circuits[circuit] = true }
+  circuits
+}
+
+fn Person.first_patch(self) -> Patch {
+  Patch { revision: 0, talk: allowed_by(@talk), listen: allowed_by(@listen) }
+}
+
+pub fn Roster.first_patches(self) -> Map<PersonId, Patch> {
+  var patches = Map<PersonId, Patch>()
+  for person in @people {
+    if person.role != :broadcast { patches[person.id] = person.first_patch() }
+  }
+
+  patches
 }
 
 // The broadcast carries the circuits that are on air at full volume, and no others.

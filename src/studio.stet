@@ -3,7 +3,7 @@
 part secrecy
 
 import sha256
-import ./audio { Frame, PersonId, Route, Samples, Voice }
+import ./audio { Circuits, Frame, Patch, PersonId, Route, Samples, Voice }
 import ./jitter
 import ./mixer { Ear, Role, Volumes }
 import ./roster { Person, Roster }
@@ -64,6 +64,9 @@ pub type Studio<Address> {
 
   // These outlast their sessions, since a delayed join's cookie can too.
   latest_logins: Map<PersonId, Login<Address>> = Map(),
+
+  // Everyone but a broadcast has one, whether or not they've joined, so a rejoin can't undo a cut.
+  patches: Map<PersonId, Patch>,
 }
   claim every id, member in @members { member.ear.owner == id }
   claim every method except [member] { @roster == old @roster }
@@ -96,7 +99,9 @@ pub type Studio<Address> {
     }
   }
 
-pub fn Studio.new<Address>(roster: Roster) -> Studio<Address> { Studio { roster } }
+pub fn Studio.new<Address>(roster: Roster) -> Studio<Address> {
+  Studio { roster, patches: roster.first_patches() }
+}
 
 pub spec fn Studio.member_count(self) -> Int { @members.size }
 
@@ -275,6 +280,15 @@ pub fn Studio.subscribe(edit self, caller: Caller, revision: Size, volumes: Volu
   revision
 }
 
+// A broadcast has no patch. It never talks, and its volumes alone say what it carries.
+fn talk_circuits(patches: Map<PersonId, Patch>, id: PersonId) -> Circuits {
+  patches.get(id)?.talk else audio.no_circuits
+}
+
+fn listen_circuits(patches: Map<PersonId, Patch>, id: PersonId) -> Circuits {
+  patches.get(id)?.listen else audio.all_circuits
+}
+
 table may_talk(role: Role, route: Route) -> Bool {
   :producer       | _            => true
   :host or :guest | :circuits(_) => true
@@ -296,11 +310,12 @@ pub fn Studio.talk(edit self, caller: Caller, number: Size, frame: Frame, overdu
   // A frame can't be passed off as someone else's, which would let its speaker hear it.
   claim @has_same_others(old self, caller.id)
 
-  // It's queued just as it came, so a private frame stays private.
+  // It's queued as it came, less the circuits that aren't allowed. A private frame stays private.
+  spec admitted = frame.limited_to(talk_circuits(old @patches, caller.id))
   claim if succeeds {
     every queued: Frame {
       if @members[caller.id].holds(queued) {
-        queued == frame or (old @members)[caller.id].holds(queued)
+        queued == admitted or (old @members)[caller.id].holds(queued)
       }
     }
   }
@@ -311,7 +326,7 @@ pub fn Studio.talk(edit self, caller: Caller, number: Size, frame: Frame, overdu
       private_frames = before.private_frames.after_add(number, frame, overdue_ticks)
       identical(@members[caller.id], Member { ..before, private_frames })
     } else {
-      circuit_frames = before.circuit_frames.after_add(number, frame, overdue_ticks)
+      circuit_frames = before.circuit_frames.after_add(number, admitted, overdue_ticks)
       identical(@members[caller.id], Member { ..before, circuit_frames })
     }
   }
@@ -322,20 +337,24 @@ pub fn Studio.talk(edit self, caller: Caller, number: Size, frame: Frame, overdu
   }
 
   match frame.route {
-    :circuits(_) => @member(caller).circuit_frames.add(number, frame, overdue_ticks)
+    :circuits(_) => {
+      // A frame with no circuit left is queued too, so that it sets the timing and uses its number.
+      limited = frame.limited_to(talk_circuits(@patches, caller.id))
+      @member(caller).circuit_frames.add(number, limited, overdue_ticks)
+    }
     :private(_) => @member(caller).private_frames.add(number, frame, overdue_ticks)
   }
 }
 
 // Plays everyone's next frame of each kind, and returns a mix for every member.
 pub fn Studio.tick<Address: Plain>(edit self) -> List<Mix<Address>> {
-  // Each member's address is sent what their own ear makes of the frames that were due.
+  // Each member's address is sent what their own ear and patch make of the frames that were due.
   claim result.size == @members.size
   claim every mix in result {
     @members.get(mix.session.person) is some(member)
       and identical(mix.address, member.login.address)
       and mix.session.key == member.key
-      and mix.samples == member.ear.mix((old self).due_voices())
+      and mix.samples == @patched(member.ear).mix((old self).due_voices())
   }
 
   // Those same frames decide who's ducked.
@@ -366,7 +385,9 @@ pub fn Studio.tick<Address: Plain>(edit self) -> List<Mix<Address>> {
 spec fn Studio.due_voices(self) -> [Voice] { @due_circuit_voices() + @due_private_voices() }
 
 spec fn Studio.due_circuit_voices(self) -> [Voice] {
-  @members.entry_list().filter_map(entry => due_voice(entry.key, entry.value.circuit_frames))
+  @members.entry_list().filter_map(entry => {
+    due_circuit_voice(entry.key, entry.value.circuit_frames, @patches)
+  })
 }
 
 spec fn Studio.due_private_voices(self) -> [Voice] {
@@ -375,6 +396,15 @@ spec fn Studio.due_private_voices(self) -> [Voice] {
 
 spec fn due_voice(speaker: PersonId, buffer: jitter.Buffer) -> Voice? {
   buffer.due_frame().map(frame => Voice { speaker, frame })
+}
+
+spec fn due_circuit_voice(
+  speaker: PersonId,
+  buffer: jitter.Buffer,
+  patches: Map<PersonId, Patch>,
+) -> Voice? {
+  frame = try buffer.due_frame()
+  Voice { speaker, frame: frame.limited_to(talk_circuits(patches, speaker)) }
 }
 
 fn Studio.play_frames(edit self) -> List<Voice> {
@@ -391,12 +421,19 @@ fn Studio.play_frames(edit self) -> List<Voice> {
   proof pigeonhole_in_range(@members.keys(), id => Int(id), 0, audio.max_people)
   var on_circuits = List<Voice>(), private = List<Voice>()
   for speaker, edit member in @members {
-    if member.circuit_frames.play() is some(frame) { on_circuits.push(Voice { speaker, frame }) }
+    if member.circuit_frames.play() is some(frame) {
+      // The speaker may have been cut while this frame waited.
+      on_circuits.push(Voice { speaker, frame: frame.limited_to(talk_circuits(@patches, speaker)) })
+    }
+
     if member.private_frames.play() is some(frame) { private.push(Voice { speaker, frame }) }
   }
 
   on_circuits + private
 }
+
+// The member's own ear keeps its volumes, so each returns once its circuit is allowed again.
+fn Studio.patched(self, ear: Ear) -> Ear { ear.limited_to(listen_circuits(@patches, ear.owner)) }
 
 fn Studio.mixes<Address: Plain>(self, voices: [Voice]) -> List<Mix<Address>> {
   proved require voices.size <= audio.max_voices
@@ -404,6 +441,6 @@ fn Studio.mixes<Address: Plain>(self, voices: [Voice]) -> List<Mix<Address>> {
   @members.map((person, member) => Mix {
     address: member.login.address,
     session: Session { person, key: member.key },
-    samples: member.ear.mix(voices),
+    samples: @patched(member.ear).mix(voices),
   })
 }
