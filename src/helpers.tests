@@ -1,12 +1,14 @@
-// Short ways for tests to write routes, volumes and frames.
-import ./audio { Frame, Route, circuit_count, frame_size }
+// Short ways for tests to write circuits, routes, volumes and frames.
+import ./audio { Circuits, Frame, Route, circuit_count, frame_size }
 import ./mixer { Volume, Volumes }
 
-pub fn on(numbers: [Int]) -> Route {
+pub fn only(numbers: [Int]) -> Circuits {
   var circuits = [false; circuit_count]
   for number in numbers { circuits[number] = true }
-  :circuits(circuits)
+  circuits
 }
+
+pub fn on(numbers: [Int]) -> Route { :circuits(only(numbers)) }
 
 // Takes the volumes of the first few circuits. The others are off.
 pub fn volumes(first: [Volume]) -> Volumes {

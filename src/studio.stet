@@ -23,6 +23,7 @@ pub table Refusal | code: u8 {
   no_session      | 4
   not_allowed     | 5
   no_such_host    | 6
+  no_such_patch   | 7
 }
 
 // Where a person joined from. `hello_at` is when their cookie was issued, which tells a repeated
@@ -278,6 +279,30 @@ pub fn Studio.subscribe(edit self, caller: Caller, revision: Size, volumes: Volu
   member.ear.subscribe(volumes)
   member.subscription_revision = revision
   revision
+}
+
+// A patch as it's now in force, and whether its person has a session.
+pub data PatchStatus { person: PersonId, patch: Patch, is_joined: Bool }
+
+table may_get_patch(role: Role, is_own: Bool) -> Bool {
+  :producer       | _    => true
+  :host or :guest | true => true
+  _               | _    => false
+}
+
+pub fn Studio.get_patch(self, caller: Caller, person: PersonId) -> PatchStatus {
+  if not may_get_patch(@member(caller).ear.role, person == caller.id) { fail Refusal.not_allowed }
+  patch = @patches.get(person) else fail Refusal.no_such_patch
+  PatchStatus { person, patch, is_joined: @members.has(person) }
+}
+
+// Replaces a patch only if the new one has the very next revision. So a repeat changes nothing, and
+// nor does a set from a producer whom another has beaten.
+pub fn Studio.set_patch(edit self, caller: Caller, person: PersonId, patch: Patch) -> PatchStatus {
+  if @member(caller).ear.role != :producer { fail Refusal.not_allowed }
+  edit current = @patches.get(person) else fail Refusal.no_such_patch
+  if patch.revision == current.revision + 1 { current = patch }
+  @get_patch(caller, person)
 }
 
 // A broadcast has no patch. It never talks, and its volumes alone say what it carries.

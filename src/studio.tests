@@ -1,6 +1,6 @@
 // Compares the studio with a slow model that's written from the spec, README.md and NOTES.md.
 import random
-import ./helpers { on, steady, volumes }
+import ./helpers { on, only, steady, volumes }
 import ./mixer { Volume }
 
 // A person's id is their place in this list.
@@ -36,20 +36,50 @@ fn Burst.destination(self) -> Destination {
   if @host is some(host) { :person(host) } else { :circuits([true, false, false]) }
 }
 
+data ModelPatch { revision: Size = 0, talk: [Bool; 3] = [true; 3], listen: [Bool; 3] = [true; 3] }
+
+fn ModelPatch.real(self) -> Patch {
+  Patch {
+    revision: @revision,
+    talk: only([0, 1, 2].filter(c => @talk[c])),
+    listen: only([0, 1, 2].filter(c => @listen[c])),
+  }
+}
+
+// How far a set's revision is ahead of the one in force.
+table Revision | lead: Int {
+  next         | 1
+  same         | 0
+  older        | -1
+  skipping     | 2
+}
+
+data Change { person: Who, talk: [Bool; 3], listen: [Bool; 3] }
+
 type Step =
   | subscribe(Who, [Volume; 3])
+  | set_patch(Producer, Change)
+  | try_to_set_patch(Who, Change, Revision)
   | rejoin(Who)
   | talk([Destination?; 6], seed: u16)  // says where each person's frame goes, and takes one tick
   | bursts(List<Burst>)                 // takes one tick too
   | pause(ticks: u8)
 
-data Sent { speaker: Who, number: Int, destination: Destination, samples: Samples, due: Int }
+data Sent {
+  speaker: Who,
+  number: Int,
+  destination: Destination,
+  samples: Samples,
+  was_allowed: [Bool; 3],  // where its speaker could talk when it arrived
+  due: Int,
+}
 
 type Model {
   now: Int = first_tick,
   sent: List<Sent> = [],
   percents: [[Volume; 3]; 6] = [[100, 100, 0], [0; 3], [0; 3], [0; 3], [0; 3], [0; 3]],
   ducked_until: [Int; 6] = [0; 6],
+  patches: [ModelPatch; 6] = [ModelPatch {}; 6],
 }
 
 fn Sent.shares_timing_with(self, other: Sent) -> Bool {
@@ -61,7 +91,8 @@ fn Sent.tick_for(self, number: Int) -> Int { @due + number - @number }
 
 fn Model.receive(edit self, speaker: Who, number: Int, destination: Destination, samples: Samples) {
   now = @now
-  frame = Sent { speaker, number, destination, samples, due: now + 2 }
+  was_allowed = @patches[speaker].talk
+  frame = Sent { speaker, number, destination, samples, was_allowed, due: now + 2 }
   earlier = @sent.filter(sent => sent.shares_timing_with(frame))
   if earlier.any(sent => sent.number == number or (sent.number > number and sent.due < now)) {
     return
@@ -84,6 +115,12 @@ fn Model.receive(edit self, speaker: Who, number: Int, destination: Destination,
   @sent.push(frame)
 }
 
+fn Model.lets_through(self, sent: Sent, listener: Who, circuit: Int) -> Bool {
+  sent.was_allowed[circuit]
+    and @patches[sent.speaker].talk[circuit]
+    and @patches[listener].listen[circuit]
+}
+
 fn Model.heard_by(edit self, listener: Who) -> List<Int> {
   others = @sent.filter(sent => sent.due == @now and sent.speaker != listener)
   if others.any(sent => sent.destination == :person(listener)) {
@@ -97,7 +134,8 @@ fn Model.heard_by(edit self, listener: Who) -> List<Int> {
     weight = match sent.destination {
       :person(host) => if host == listener { 400 } else { 0 }
       :circuits(is_on) => {
-        shared_percents = [0, 1, 2].filter(c => is_on[c]).map(c => Int(@percents[listener][c]))
+        circuits = [0, 1, 2].filter(c => is_on[c] and @lets_through(sent, listener, c))
+        shared_percents = circuits.map(c => Int(@percents[listener][c]))
         quarters * (shared_percents.max() else 0)
       }
     }
@@ -139,6 +177,24 @@ fn Trial.subscribe(edit self, who: Who, revision: Size, percents: [Volume; 3]) {
   } else {
     expect @studio.subscribe(caller, revision, volumes(percents)) == revision
     @model.percents[who] = percents
+  }
+}
+
+fn Trial.set_patch(edit self, who: Who, change: Change, revision: Revision) {
+  Change { person: whose, talk, listen } = change
+  caller = @caller(who)
+  number = max(@model.patches[whose].revision + revision.lead, 0)
+  patch = ModelPatch { revision: number, talk, listen }
+  if roles[who] != :producer {
+    expect @studio.set_patch(caller, whose, patch.real()) fails :not_allowed
+  } else if roles[whose] == :broadcast {
+    expect @studio.set_patch(caller, whose, patch.real()) fails :no_such_patch
+  } else {
+    if revision == :next { @model.patches[whose] = patch }
+    told = @studio.set_patch(caller, whose, patch.real()).patch
+    in_force = @model.patches[whose]
+    expect told.revision == in_force.revision
+    expect told.talk[..3] == in_force.talk and told.listen[..3] == in_force.listen
   }
 }
 
@@ -187,6 +243,8 @@ test "every mix matches the model's" (first_percents: [[Volume; 3]; 6], steps: L
   for index, step in steps {
     match step {
       :subscribe(who, percents) => trial.subscribe(who, index + 1, percents)
+      :set_patch(producer, change) => trial.set_patch(producer, change, :next)
+      :try_to_set_patch(who, change, revision) => trial.set_patch(who, change, revision)
       :rejoin(who) => trial.join(who)
       :talk(destinations, seed) => {
         for who, destination in destinations {
@@ -204,6 +262,18 @@ test "every mix matches the model's" (first_percents: [[Volume; 3]; 6], steps: L
   }
 
   for _ in 0..9 { trial.tick() }
+}
+
+test "whenever a guest is cut or put on air while a frame waits, mixes match the model's" {
+  var trial = Trial {}
+  for who in 0..6 { trial.join(u8(who)) }
+
+  // The first set comes before the frame, and the others before each of its three ticks.
+  for moment in 0..4 {
+    talk = [each(true, false), false, false]
+    trial.set_patch(4, Change { person: 3, talk, listen: [true; 3] }, :next)
+    if moment == 0 { trial.talk(3, 0, :circuits([true; 3]), noise(0)) } else { trial.tick() }
+  }
 }
 
 test "a host hears both kinds of frame from 127 producers on one tick, in one exact sum" {
