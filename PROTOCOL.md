@@ -10,6 +10,9 @@ Each message is one UDP datagram. It begins with the bytes `T`, `B` and 1 (the v
 | circuits | 4 | Bit n is set to talk on circuit n. Bit 0 is the lowest |
 | volumes | 32 | A percentage for each circuit in turn, from 0 (not subscribed) to 200 |
 | host | 1 | A host's id from the studio file |
+| person | 1 | An id, from 0 to 127 |
+| talk, listen | 4 | Bit n is set if that person may talk on circuit n, or listen to it |
+| joined | 1 | 1 if that person has a session, or else 0 |
 | cookie | 40 | Good for 10 seconds, at the address and port that it was sent to |
 
 ## From a client
@@ -23,6 +26,8 @@ Each message is one UDP datagram. It begins with the bytes `T`, `B` and 1 (the v
 | `05` | subscribe | session, revision, volumes | subscribed |
 | `06` | talk | session, number, circuits, samples | |
 | `07` | talk privately | session, number, host, samples | |
+| `08` | set patch | session, person, revision, talk, listen | patch |
+| `09` | get patch | session, person | patch |
 
 ## From the server
 
@@ -32,6 +37,7 @@ Each message is one UDP datagram. It begins with the bytes `T`, `B` and 1 (the v
 | `82` | welcome | session |
 | `83` | subscribed | the revision that's in force |
 | `84` | mix | session, tick, samples |
+| `85` | patch | person, revision, talk, listen, joined |
 | `ff` | refused | one byte, from the table below |
 
 | Code | Meaning |
@@ -42,12 +48,21 @@ Each message is one UDP datagram. It begins with the bytes `T`, `B` and 1 (the v
 | 4 | There's no such session at this address. Join again |
 | 5 | This role may not do that |
 | 6 | That person isn't a host, or hasn't joined, so nobody heard the frame |
+| 7 | That person is a broadcast, or isn't in the studio file, so they have no patch |
+
+## Patches
+A person's patch is the circuits that they may talk on, and those that they may listen to. Frames and subscribes can name other circuits without being refused, but nothing is heard on those.
+
+- A producer may set or get anyone's patch, whether or not that person has joined. A host or guest may only get their own, as for an on-air light. Refusal 4 comes before 5, and 5 before 7.
+- Each patch has its own revision, which is 0 when the server starts. A set replaces both lists, but only if its revision is exactly one more than the one in force. Either way, the reply gives what's now in force.
 
 ## What a client has to do
-- **Repeat hello, join and subscribe until they're answered.** Repeats are harmless.
+- **Repeat hello, join, subscribe, set patch and get patch until they're answered.** Repeats are harmless.
 - **Use one socket for one person.** A join ends that person's other session, and any other session at that address and port.
 - **Send something every second or so.** A session ends after 5 seconds with no request, even the broadcast's.
 - **Subscribe after each join.** A session starts with no circuits. Each subscribe replaces all of the volumes, and needs a higher revision than the last.
+- **Give a set the revision that the server last told you for that person, plus 1.** Never count ahead of the replies. Such a set changes nothing at first, but a delayed copy could arrive when its revision is the next one, and undo a cut.
+- **Compare a set's reply with the lists that you sent.** If they differ, your set isn't in force, even if the revision is yours. So a cut that another producer has beaten needs a new set.
 - **Add 1 to the number for each frame,** with one count for both kinds of talk, and one frame of either kind for each 10 ms. It can start anywhere, but to go back takes a new session. The server times and orders each kind by itself, so a number that one kind has used is still new to the other.
 - **Keep counting through a pause,** by 1 for each 10 ms. The count may stop, but the frames after a short pause then look late. That uses up the voice's 20 ms allowance for frames that really are late or overtaken, and it only comes back when the voice's timing restarts.
 - **Play mixes in the order of their ticks,** and ignore any that have another session. One is sent on every tick, even if it's silent.

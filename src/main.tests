@@ -1,5 +1,6 @@
 // These tests run the real main on a simulated network and clock. They build and read datagrams
 // without src/wire.stet, so that they notice a change to the protocol.
+import codec
 import fake_net
 import net
 import sim
@@ -156,9 +157,12 @@ fn rehearse(parts: [Part]) -> List<Text> {
   _ = parts[0].client.next_mix()
   tasks.map(parts, part => {
     part.client.skip_mixes()
-    levels = part.client.converse(part.datagrams)
-    levels.chunks_by(level => level).map(run => "{run[0]}x{run.size}").join(" ")
+    runs_of(part.client.converse(part.datagrams))
   })
+}
+
+fn runs_of(levels: [i16]) -> Text {
+  levels.chunks_by(level => level).map(run => "{run[0]}x{run.size}").join(" ")
 }
 
 test "a hello gets a cookie that's no larger than it" {
@@ -530,11 +534,13 @@ fn Client.transcript(self, datagrams: [List<u8>]) -> List<List<u8>> {
 
 // Every kind of request in turn, including some that are refused.
 fn Client.probes(self) -> List<List<u8>> {
-  List.filled_by(20, i => match i % 4 {
+  List.filled_by(30, i => match i % 6 {
     0 => @frame(i, 1, 100)
-    1 => @private_frame(i, u8(i / 4), 100)
+    1 => @private_frame(i, u8(i / 6), 100)
     2 => packet(0x05, concat([@session, u64(i).be_bytes(), [200; 32]]))
-    else => packet(0x03, concat([[u8(i / 4)], @session[1..]]))
+    3 => packet(0x08, concat([@session, patch_fields(u8(i / 6), 1, 0, 0)]))
+    4 => packet(0x09, concat([@session, [u8(i / 6)]]))
+    else => packet(0x03, concat([[u8(i / 6)], @session[1..]]))
   })
 }
 
@@ -544,7 +550,7 @@ fn sent_to_outsiders(has_talkback: Bool) -> List<List<List<u8>>> {
   with_server(() => {
     clients = ["ann", "pat", "air", "bob", "gus"].map(name => join(name))
     [ann, pat, ..] = clients else panic("five have joined")
-    talkback = List.filled_by(20, i => {
+    talkback = List.filled_by(30, i => {
       if has_talkback { pat.private_frame(i, 1, 7000) } else { packet(0x03, pat.session) }
     })
 
@@ -802,10 +808,218 @@ test "an empty list in the studio file allows no circuits" {
   with_server(studio_file.replace(`"gus"`, `"gus", "talk": [], "listen": []`), () => {
     ann = join_and_subscribe("ann", [100; 32])
     gus = join_and_subscribe("gus", [100; 32])
-    heard = rehearse([
-      ann.sends([ann.frame(0, 0xffff_ffff, 10)]),
-      gus.sends([gus.frame(0, 0xffff_ffff, 100)]),
-    ])
+    heard =
+      rehearse([ann.sends([ann.frame(0, all_32, 10)]), gus.sends([gus.frame(0, all_32, 100)])])
     expect heard == ["0x40", "0x40"]
+  })
+}
+
+const air_id: u8 = 0
+const ann_id: u8 = 1
+const gus_id: u8 = 3
+const pat_id: u8 = 4
+const all_32: u32 = 0xffff_ffff
+
+fn patch_fields(person: u8, revision: u64, talk: u32, listen: u32) -> List<u8> {
+  concat([[person], revision.be_bytes(), talk.be_bytes(), listen.be_bytes()])
+}
+
+fn patch_reply(person: u8, revision: u64, talk: u32, listen: u32, joined: u8 = 1) -> List<u8> {
+  packet(0x85, concat([patch_fields(person, revision, talk, listen), [joined]]))
+}
+
+fn Client.get_patch(self, person: u8) -> List<u8> { @request(0x09, [person]) }
+
+fn Client.set_patch(self, person: u8, revision: u64, talk: u32, listen: u32) -> List<u8> {
+  @request(0x08, patch_fields(person, revision, talk, listen))
+}
+
+// Sets the patch of someone who has joined, and expects that to work.
+fn Client.repatch(self, person: u8, revision: u64, talk: u32, listen: u32) {
+  expect @set_patch(person, revision, talk, listen) == patch_reply(person, revision, talk, listen)
+}
+
+// Calls `after_tick` with 0 to 39, and returns what each client heard on ticks 1 to 40.
+fn perform(clients: [Client], after_tick: fn(Int)) -> List<Text> {
+  var levels = List.filled(clients.size, List<i16>())
+  start_on_next_tick(clients)
+  for tick in 0..40 {
+    after_tick(tick)
+    for i, client in clients { levels[i].push(client.next_mix().1) }
+  }
+
+  levels.map(heard => runs_of(heard))
+}
+
+test "a guest is on air from the frame after he's put on, until the tick after he's cut" {
+  with_server(file_with_patches(), () => {
+    clients = join_everyone()
+    [_, _, _, gus, pat, _] = clients else panic("six have joined")
+    expect pat.subscribe(0, [0, 0, 100]) == subscribed(0)
+    heard = perform(clients, tick => {
+      if tick <= 9 {
+        send(gus.device, gus.frame(tick, 0b101, i16(100 * (tick + 1))))
+      }
+
+      if tick == 1 { pat.repatch(gus_id, 1, talk: 0b101, listen: 0b101) }
+      if tick == 7 { pat.repatch(gus_id, 2, talk: 0b100, listen: 0b101) }
+    })
+
+    expect heard[air_id] == "0x4 300x1 400x1 500x1 0x33"
+    expect heard[pat_id] == "0x2 100x1 200x1 300x1 400x1 500x1 600x1 700x1 800x1 900x1 1000x1 0x28"
+  })
+}
+
+test "a frame with no circuit left still sets the timing, and its repeat isn't heard" {
+  with_server(file_with_patches(), () => {
+    clients = join_everyone()
+    [_, _, _, gus, pat, _] = clients else panic("six have joined")
+    heard = perform(clients, tick => {
+      if tick == 0 {
+        send(gus.device, gus.frame(0, 0b001, 100))
+        pat.repatch(gus_id, 1, talk: 0b001, listen: 0b101)
+        send(gus.device, gus.frame(0, 0b001, 100))
+      }
+
+      if tick == 3 { send(gus.device, gus.frame(1, 0b001, 200)) }
+    })
+
+    expect heard[air_id] == "0x3 200x1 0x36"
+  })
+}
+
+test "a subscribed volume counts on just the ticks when its circuit is allowed" {
+  with_server(file_with_patches(), () => {
+    clients = join_everyone()
+    [_, _, bob, gus, pat, _] = clients else panic("six have joined")
+    expect gus.subscribe(0, [50, 200]) == subscribed(0)
+    heard = perform(clients, tick => {
+      send(bob.device, bob.frame(tick, 0b011, 100))
+      if tick == 10 { pat.repatch(gus_id, 1, talk: 0b100, listen: 0b011) }
+      if tick == 20 { pat.repatch(gus_id, 2, talk: 0b100, listen: 0) }
+      if tick == 30 { pat.repatch(gus_id, 3, talk: 0b100, listen: 0b001) }
+    })
+
+    expect heard[gus_id] == "0x2 50x8 200x10 0x10 50x10"
+    expect heard[air_id] == "0x2 100x38"
+  })
+}
+
+test "empty patches don't stop private talkback, or its ducking" {
+  with_server(file_with_patches(), () => {
+    clients = join_everyone()
+    [_, ann, bob, _, pat, _] = clients else panic("six have joined")
+    expect ann.subscribe(0, [100]) == subscribed(0)
+    pat.repatch(ann_id, 1, talk: 0, listen: 0)
+    pat.repatch(pat_id, 1, talk: 0, listen: 0)
+    heard = perform(clients, tick => {
+      send(bob.device, bob.frame(tick, 0b001, 400))
+      if tick == 10 { send(pat.device, pat.private_frame(0, ann_id, 1000)) }
+      if tick == 20 { pat.repatch(ann_id, 2, talk: 0, listen: 0b001) }
+    })
+
+    expect heard[ann_id] == "0x12 1000x1 0x7 100x17 400x3"
+    expect heard[air_id] == "0x2 400x38"
+  })
+}
+
+test "a cut outlasts stale sets, leaving, timing out and rejoining, but not a restart" {
+  with_server(file_with_patches(), () => {
+    from_file = "544201 85 03 0000000000000000 00000004 00000005 00".replace(" ", "")
+    pat = join("pat")
+    sam = join("sam")
+    expect codec.hex(pat.get_patch(gus_id)) == from_file
+
+    on_air = patch_reply(gus_id, 1, talk: 0b001, listen: 0b101, joined: 0)
+    expect pat.set_patch(gus_id, 1, talk: 0b001, listen: 0b101) == on_air
+    expect sam.set_patch(gus_id, 1, talk: 0b010, listen: 0b101) == on_air
+
+    cut = patch_reply(gus_id, 2, talk: 0, listen: 0b101, joined: 0)
+    expect sam.set_patch(gus_id, 2, talk: 0, listen: 0b101) == cut
+    for revision in [u64(1), 4, 1 << 56] {
+      expect pat.set_patch(gus_id, revision, talk: 0b001, listen: 0b101) == cut
+    }
+
+    expect join("gus").request(0x04).is_empty()
+    expect pat.get_patch(gus_id) == cut
+    silent = join("gus")
+    wait(6s)
+    silent.skip_mixes()
+    expect not silent.is_joined()
+
+    gus = join("gus")
+    expect gus.get_patch(gus_id) == patch_reply(gus_id, 2, talk: 0, listen: 0b101)
+    air = join("air")
+    ann = join_and_subscribe("ann", [100; 32])
+    heard = rehearse([air.listens(), ann.listens(), gus.sends([gus.frame(0, all_32, 100)])])
+    expect heard == ["0x40", "0x40", "0x40"]
+
+    kill()
+    start([])
+    expect pat.set_patch(gus_id, 1, talk: 0b001, listen: 0b101) == refusal(4)
+    expect codec.hex(join("pat").get_patch(gus_id)) == from_file
+  })
+}
+
+test "only a producer sets a patch or gets another's, and only for someone who has one" {
+  with_server(file_with_patches(), () => {
+    [air, ann, _, gus, pat, _] = join_everyone() else panic("six have joined")
+    before = List.filled_by(6, id => pat.get_patch(u8(id)))
+    expect gus.set_patch(gus_id, 1, all_32, all_32) == refusal(5)
+    for person in [gus_id, 99] {
+      expect ann.set_patch(person, 1, all_32, all_32) == refusal(5)
+      expect ann.get_patch(person) == refusal(5)
+    }
+
+    expect air.get_patch(air_id) == refusal(5)
+    for person in [air_id, 99] {
+      expect pat.set_patch(person, 1, all_32, all_32) == refusal(7)
+      expect pat.get_patch(person) == refusal(7)
+    }
+
+    fields = patch_fields(gus_id, 1, all_32, all_32)
+    wrong_key = concat([[pat_id], gus.session[1..]])
+    expect exchange(pat.device, packet(0x08, concat([wrong_key, fields]))) == refusal(4)
+    expect exchange(pat.device, packet(0x09, concat([wrong_key, [99]]))) == refusal(4)
+    expect pat.set_patch(128, 1, all_32, all_32).is_empty() and pat.get_patch(128).is_empty()
+    expect pat.request(0x08, fields[..16]).is_empty() and pat.request(0x09).is_empty()
+
+    expect List.filled_by(6, id => pat.get_patch(u8(id))) == before
+    expect ann.get_patch(ann_id) == patch_reply(ann_id, 0, all_32, all_32)
+  })
+}
+
+test "when two producers set one patch at once, one wins and both are told which" {
+  with_server(file_with_patches(), () => {
+    producers = [join("pat"), join("sam")]
+    replies = simulate(only: [], () => {
+      sim.set_max_delay(0s)
+      tasks.map_index(2, i => producers[i].set_patch(gus_id, 1, talk: 1 << i, listen: 1 << i))
+    })
+
+    in_force = producers[0].get_patch(gus_id)
+    expect replies.all(reply => reply == in_force)
+    expect [u32(0b01), 0b10].any(mask => in_force == patch_reply(gus_id, 1, mask, mask, joined: 0))
+  })
+}
+
+test "a private frame, a set or a get keeps its session alive, even if it's refused" {
+  kind = each(0x07, 0x08, 0x09)
+  person = each(ann_id, air_id)
+  with_server(() => {
+    ann = join("ann")
+    pat = join("pat")
+    wait(2s)
+    expect ann.is_joined()
+    reply = match kind {
+      0x07 => exchange(pat.device, pat.private_frame(0, person, 5))
+      0x08 => pat.set_patch(person, 1, talk: 0, listen: 0)
+      else => pat.get_patch(person)
+    }
+
+    expect reply.starts_with(packet(0xff, [])) == (person == air_id)
+    wait(4s)
+    pat.skip_mixes()
+    expect pat.is_joined()
   })
 }

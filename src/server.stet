@@ -194,6 +194,8 @@ fn Server.obey(edit self, caller: Caller, command: Command) -> Reply? {
       return :subscribed(@studio.subscribe(caller, revision, volumes))
     :talk(number, frame) =>
       @studio.talk(caller, number, frame, overdue_ticks(@next_tick, @uptime()))
+    :set_patch(person, patch) => return :patch(@studio.set_patch(caller, person, patch))
+    :get_patch(person) => return :patch(@studio.get_patch(caller, person))
     :leave => {
       @studio.leave(caller)
       Log.line("person {caller.id} left")

@@ -1,10 +1,10 @@
 // Reads and writes datagrams. Each begins with "TB", the protocol's version and a byte for its
 // kind.
 import cursor { Cursor }
-import ./audio { Circuits, Frame, PersonId, Route, Samples, circuit_count, frame_size }
+import ./audio { Circuits, Frame, Patch, PersonId, Route, Samples, circuit_count, frame_size }
 import ./cookie
 import ./mixer { Volume, Volumes }
-import ./studio { Refusal, Session, session_key_size }
+import ./studio { PatchStatus, Refusal, Session, session_key_size }
 
 const prefix: [u8; 3] = ['T', 'B', 1]
 
@@ -18,12 +18,15 @@ pub type Command =
   | leave
   | subscribe(revision: Size, volumes: Volumes)
   | talk(number: Size, frame: Frame)
+  | set_patch(person: PersonId, patch: Patch)
+  | get_patch(person: PersonId)
 
 pub type Reply =
   | cookie(List<u8>)
   | welcome(Session)
   | subscribed(revision: Size)
   | mix(session: Session, tick: Size, samples: Samples)
+  | patch(PatchStatus)
   | refused(Refusal)
 
 type Malformed {}
@@ -83,8 +86,10 @@ fn read_request(edit fields: Cursor) -> Request {
     0x03 => :command(read_session(edit fields), :keep_alive)
     0x04 => :command(read_session(edit fields), :leave)
     0x05 => :command(read_session(edit fields), read_subscribe(edit fields))
-    0x06 => :command(read_session(edit fields), read_talk(edit fields, read_circuits))
+    0x06 => :command(read_session(edit fields), read_talk(edit fields, read_on_circuits))
     0x07 => :command(read_session(edit fields), read_talk(edit fields, read_private))
+    0x08 => :command(read_session(edit fields), read_set_patch(edit fields))
+    0x09 => :command(read_session(edit fields), :get_patch(read_person(edit fields)))
     else => fail Malformed {}
   }
 }
@@ -104,12 +109,22 @@ fn read_subscribe(edit fields: Cursor) -> Command {
   :subscribe(revision, volumes)
 }
 
-fn read_circuits(edit fields: Cursor) -> Route {
+fn read_circuits(edit fields: Cursor) -> Circuits {
   mask = fields.be32()
   var circuits = [false; circuit_count]
   for circuit in 0..circuit_count { circuits[circuit] = ((mask >> circuit) & 1) == 1 }
-  :circuits(circuits)
+  circuits
 }
+
+fn read_set_patch(edit fields: Cursor) -> Command {
+  person = read_person(edit fields)
+  revision = read_number(edit fields)
+  talk = read_circuits(edit fields)
+  listen = read_circuits(edit fields)
+  :set_patch(person, Patch { revision, talk, listen })
+}
+
+fn read_on_circuits(edit fields: Cursor) -> Route { :circuits(read_circuits(edit fields)) }
 
 fn read_private(edit fields: Cursor) -> Route { :private(read_person(edit fields)) }
 
@@ -162,10 +177,26 @@ pub fn encode(reply: Reply) -> List<u8> {
       datagram.put_be64(u64(tick))
       put_samples(edit datagram, samples)
     }
+    :patch(status) => {
+      datagram.extend([0x85, status.person])
+      datagram.put_be64(u64(status.patch.revision))
+      datagram.put_be32(mask_of(status.patch.talk))
+      datagram.put_be32(mask_of(status.patch.listen))
+      datagram.push(if status.is_joined { 1 } else { 0 })
+    }
     :refused(refusal) => datagram.extend([0xff, refusal.code])
   }
 
   datagram
+}
+
+fn mask_of(circuits: Circuits) -> u32 {
+  var mask: u32 = 0
+  for circuit in 0..circuit_count {
+    if circuits[circuit] { mask |= 1 << circuit }
+  }
+
+  mask
 }
 
 fn put_session(edit datagram: List<u8>, session: Session) {

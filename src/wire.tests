@@ -1,7 +1,16 @@
 fn zeros(kind: u8, size: Int) -> List<u8> { concat([prefix, [kind], List.filled(size - 4, u8(0))]) }
 
 test "a request with a byte too few or too many is ignored" {
-  (kind, size) = each((0x01, 44), (0x03, 21), (0x04, 21), (0x05, 61), (0x06, 993), (0x07, 990))
+  (kind, size) = each(
+    (0x01, 44),
+    (0x03, 21),
+    (0x04, 21),
+    (0x05, 61),
+    (0x06, 993),
+    (0x07, 990),
+    (0x08, 38),
+    (0x09, 22),
+  )
   expect decode(zeros(u8(kind), size)) is not none
   expect decode(zeros(u8(kind), size + 1)) is none
   for shorter in 4..size { expect decode(zeros(u8(kind), shorter)) is none }
@@ -12,6 +21,13 @@ test "a request with a number out of range is ignored" {
   (offset, value) = each((2, 2), (4, 128), (21, 0xff), (29, 128))
   var datagram = zeros(0x07, 990)
   datagram[offset] = u8(value)
+  expect decode(datagram) is none
+}
+
+test "a request for a patch with its person or revision out of range is ignored" {
+  (kind, size, offset) = each((0x08, 38, 21), (0x08, 38, 22), (0x09, 22, 21))
+  var datagram = zeros(u8(kind), size)
+  datagram[offset] = 128
   expect decode(datagram) is none
 }
 
