@@ -1,7 +1,7 @@
 // Runs the built server at its largest size, on real sockets: 128 people who all talk at once on
 // all 32 circuits. A busy machine may make frames late, so their share is reported and not judged.
 // But every mix has to be exactly right for the frames that are in it. Before that, it
-// checks how a late server reads a real socket.
+// checks how a late server reads a real socket. After it, a producer sets all 128 patches.
 import exec
 import io
 import net
@@ -86,17 +86,31 @@ fn Client.speakers_in(self, samples: [u8]) -> List<Int> {
 }
 
 // Sends a frame for each mix, and returns how many of the others' frames were heard.
-fn Client.converse(self) -> Int {
+fn Client.converse(self, first_number: Int, may_hear: fn(Int) -> Bool) -> Int {
   samples = @samples()
   var frames_heard = List.filled(people, 0)
-  for number in 0..frame_count {
+  for number in first_number..first_number + frame_count {
     send(@socket, 0x06, concat([@session, u64(number).be_bytes(), [0xff; 4], samples]))
     mix = receive(@socket, 0x84)
     for id in @speakers_in(mix[25..]) { frames_heard[id] += 1 }
   }
 
-  if frames_heard.count(count => count > 0) != people - 1 { panic("someone was never heard") }
+  for id, count in frames_heard {
+    if count == 0 and id != @id and may_hear(id) { panic("someone was never heard") }
+    if count > 0 and not may_hear(id) { panic("someone was heard despite a patch") }
+  }
+
   frames_heard.sum()
+}
+
+// Leaves each person with one circuit, which three others share.
+fn Client.split_into_fours(self) {
+  for id in 0..people {
+    circuit: u32 = 1 << (id % 32)
+    patch = concat([[u8(id)], u64(1).be_bytes(), circuit.be_bytes(), circuit.be_bytes()])
+    send(@socket, 0x08, concat([@session, patch]))
+    if receive(@socket, 0x85) != concat([patch, [1]]) { panic("a patch wasn't set") }
+  }
 }
 
 // Two requests wait in a stopped server's socket, with junk between them. It has to answer both
@@ -116,9 +130,13 @@ fn Client.check_backlog(self, server: exec.Child, junk_size: Size) {
 fn main() {
   program = Env.get("PROGRAM") else panic("PROGRAM isn't set")
   port = settings.port("PORT") else panic("PORT isn't set")
-  entries = List.filled_by(people, id => "\{\"id\":{id},\"name\":\"host{id}\",\"role\":\"host\"}")
+  entries = List.filled_by(people, id => {
+    role = if id == 0 { "producer" } else { "host" }
+    "\{\"id\":{id},\"name\":\"person{id}\",\"role\":\"{role}\"}"
+  })
+
   io.save("studio.json", "\{\"on_air\":[0],\"people\":[{entries.join(",")}]}")
-  tokens = List.filled_by(people, id => "host{id}:{id}-{token_suffix}").join(",")
+  tokens = List.filled_by(people, id => "person{id}:{id}-{token_suffix}").join(",")
 
   command = exec.any_program("env", [
     "TOKENS={tokens}",
@@ -135,8 +153,16 @@ fn main() {
   for junk_size in [1000, 1500] { join(0, port).check_backlog(server, junk_size) }
 
   clients = List.filled_by(people, id => join(id, port))
-  heard = tasks.map(clients, client => client.converse()).sum()
+  heard = tasks.map(clients, client => client.converse(0, _ => true)).sum()
   Console.print("{heard} of {people * (people - 1) * frame_count} frames were heard")
+
+  clients[0].split_into_fours()
+  _ = tasks.map(clients, client => {
+    // Reading up to this reply skips the mixes that were sent before the patches were set.
+    send(client.socket, 0x09, concat([client.session, [u8(client.id)]]))
+    _ = receive(client.socket, 0x85)
+    client.converse(frame_count, id => id % 32 == client.id % 32)
+  })
 
   if exec.stop(server, :term, 10s) is not :exited(0) { panic("the server didn't stop cleanly") }
 }
