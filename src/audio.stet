@@ -26,6 +26,16 @@ pub data Frame { route: Route, samples: Samples }
 
 // Takes a frame off the circuits that aren't allowed. A private frame isn't on any.
 pub fn Frame.limited_to(self, allowed: Circuits) -> Frame {
+  claim result.samples == @samples
+  claim if @route is :circuits(named) {
+    result.route is :circuits(left)
+      and every c in 0..circuit_count { left[c] == (named[c] and allowed[c]) }
+  } else {
+    result == self
+  }
+
+  claim never panics
+
   :circuits(circuits) = @route else return self
   var remaining = no_circuits
   for c in 0..circuit_count { remaining[c] = circuits[c] and allowed[c] }

@@ -40,6 +40,14 @@ pub fn Ear.subscribe(edit self, volumes: Volumes) { @volumes = volumes }
 
 // This ear, with a volume of 0 for each circuit that isn't allowed.
 pub fn Ear.limited_to(self, allowed: Circuits) -> Ear {
+  claim result.owner == @owner and result.role == @role
+  claim result.duck_ticks_left == @duck_ticks_left
+  claim every c in 0..circuit_count {
+    result.volumes[c] == if allowed[c] { @volumes[c] } else { 0 }
+  }
+
+  claim never panics
+
   var volumes: Volumes = [0; circuit_count]
   for c in 0..circuit_count {
     volumes[c] = if allowed[c] { @volumes[c] } else { 0 }

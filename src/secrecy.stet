@@ -58,6 +58,7 @@ spec fn Studio.has_no_talkback_for(self, listener: PersonId) -> Bool {
 // Whether two studios agree on everything that this listener will hear.
 spec fn sound_alike(a: Studio<u8>, b: Studio<u8>, listener: PersonId) -> Bool {
   a.members.keys() == b.members.keys()
+    and identical(a.patches, b.patches)
     and a.has_no_talkback_for(listener)
     and b.has_no_talkback_for(listener)
     and every id, member in a.members {
@@ -103,9 +104,17 @@ fn next_mix(edit studio: Studio<u8>, listener: PersonId) -> Samples? {
   spec voices = (old studio).due_circuit_voices()
   claim studio.has_no_talkback_for(listener)
   claim studio.members.keys() == (old studio).members.keys()
+  claim every id, before in (old studio).members {
+    studio.members.get(id) is some(member)
+      and identical(member.circuit_frames, before.circuit_frames.after_play())
+      and member.ear.role == before.ear.role
+      and member.ear.volumes == before.ear.volumes
+  }
+
   claim if (old studio).members.get(listener) is some(before) {
     ear = studio.members[listener].ear
-    ear.duck_ticks_left == before.ear.next_duck_ticks(voices) and result == ear.mix(voices)
+    ear.duck_ticks_left == before.ear.next_duck_ticks(voices)
+      and result == studio.patched_ear(ear).mix(studio.patched_voices(voices))
   } else {
     result is none
   }
@@ -116,7 +125,10 @@ fn next_mix(edit studio: Studio<u8>, listener: PersonId) -> Samples? {
   prove voices.size + talkback.size <= audio.max_voices
   if studio.members.get(listener) is some(member) {
     proof talkback_for_others_adds_nothing((old studio).members[listener].ear, voices, talkback)
-    proof talkback_for_others_adds_nothing(member.ear, voices, talkback)
+    spec patched = studio.patched_voices(voices)
+    prove studio.patched_voices(talkback) == talkback
+    prove studio.patched_voices(voices + talkback) == patched + talkback
+    proof talkback_for_others_adds_nothing(studio.patched_ear(member.ear), patched, talkback)
   }
 
   mixes.first_where(mix => mix.session.person == listener)?.samples

@@ -305,13 +305,14 @@ pub fn Studio.set_patch(edit self, caller: Caller, person: PersonId, patch: Patc
   @get_patch(caller, person)
 }
 
-// A broadcast has no patch. It never talks, and its volumes alone say what it carries.
-fn talk_circuits(patches: Map<PersonId, Patch>, id: PersonId) -> Circuits {
-  patches.get(id)?.talk else audio.no_circuits
+// A broadcast has no patch, and never talks.
+fn Studio.talk_circuits(self, id: PersonId) -> Circuits {
+  @patches.get(id)?.talk else audio.no_circuits
 }
 
-fn listen_circuits(patches: Map<PersonId, Patch>, id: PersonId) -> Circuits {
-  patches.get(id)?.listen else audio.all_circuits
+// A broadcast's volumes alone say what it carries.
+fn Studio.listen_circuits(self, id: PersonId) -> Circuits {
+  @patches.get(id)?.listen else audio.all_circuits
 }
 
 table may_talk(role: Role, route: Route) -> Bool {
@@ -336,7 +337,7 @@ pub fn Studio.talk(edit self, caller: Caller, number: Size, frame: Frame, overdu
   claim @has_same_others(old self, caller.id)
 
   // It's queued as it came, less the circuits that aren't allowed. A private frame stays private.
-  spec admitted = frame.limited_to(talk_circuits(old @patches, caller.id))
+  spec admitted = frame.limited_to((old self).talk_circuits(caller.id))
   claim if succeeds {
     every queued: Frame {
       if @members[caller.id].holds(queued) {
@@ -364,7 +365,7 @@ pub fn Studio.talk(edit self, caller: Caller, number: Size, frame: Frame, overdu
   match frame.route {
     :circuits(_) => {
       // A frame with no circuit left is queued too, so that it sets the timing and uses its number.
-      limited = frame.limited_to(talk_circuits(@patches, caller.id))
+      limited = frame.limited_to(@talk_circuits(caller.id))
       @member(caller).circuit_frames.add(number, limited, overdue_ticks)
     }
     :private(_) => @member(caller).private_frames.add(number, frame, overdue_ticks)
@@ -379,7 +380,7 @@ pub fn Studio.tick<Address: Plain>(edit self) -> List<Mix<Address>> {
     @members.get(mix.session.person) is some(member)
       and identical(mix.address, member.login.address)
       and mix.session.key == member.key
-      and mix.samples == @patched(member.ear).mix((old self).due_voices())
+      and mix.samples == @patched_ear(member.ear).mix(@patched_voices((old self).due_voices()))
   }
 
   // Those same frames decide who's ducked.
@@ -410,9 +411,7 @@ pub fn Studio.tick<Address: Plain>(edit self) -> List<Mix<Address>> {
 spec fn Studio.due_voices(self) -> [Voice] { @due_circuit_voices() + @due_private_voices() }
 
 spec fn Studio.due_circuit_voices(self) -> [Voice] {
-  @members.entry_list().filter_map(entry => {
-    due_circuit_voice(entry.key, entry.value.circuit_frames, @patches)
-  })
+  @members.entry_list().filter_map(entry => due_voice(entry.key, entry.value.circuit_frames))
 }
 
 spec fn Studio.due_private_voices(self) -> [Voice] {
@@ -421,15 +420,6 @@ spec fn Studio.due_private_voices(self) -> [Voice] {
 
 spec fn due_voice(speaker: PersonId, buffer: jitter.Buffer) -> Voice? {
   buffer.due_frame().map(frame => Voice { speaker, frame })
-}
-
-spec fn due_circuit_voice(
-  speaker: PersonId,
-  buffer: jitter.Buffer,
-  patches: Map<PersonId, Patch>,
-) -> Voice? {
-  frame = try buffer.due_frame()
-  Voice { speaker, frame: frame.limited_to(talk_circuits(patches, speaker)) }
 }
 
 fn Studio.play_frames(edit self) -> List<Voice> {
@@ -446,11 +436,7 @@ fn Studio.play_frames(edit self) -> List<Voice> {
   proof pigeonhole_in_range(@members.keys(), id => Int(id), 0, audio.max_people)
   var on_circuits = List<Voice>(), private = List<Voice>()
   for speaker, edit member in @members {
-    if member.circuit_frames.play() is some(frame) {
-      // The speaker may have been cut while this frame waited.
-      on_circuits.push(Voice { speaker, frame: frame.limited_to(talk_circuits(@patches, speaker)) })
-    }
-
+    if member.circuit_frames.play() is some(frame) { on_circuits.push(Voice { speaker, frame }) }
     if member.private_frames.play() is some(frame) { private.push(Voice { speaker, frame }) }
   }
 
@@ -458,14 +444,24 @@ fn Studio.play_frames(edit self) -> List<Voice> {
 }
 
 // The member's own ear keeps its volumes, so each returns once its circuit is allowed again.
-fn Studio.patched(self, ear: Ear) -> Ear { ear.limited_to(listen_circuits(@patches, ear.owner)) }
+fn Studio.patched_ear(self, ear: Ear) -> Ear { ear.limited_to(@listen_circuits(ear.owner)) }
+
+// A frame was limited when it arrived, but its speaker may have been cut while it waited.
+fn Studio.patched_voice(self, voice: Voice) -> Voice {
+  Voice { ..voice, frame: voice.frame.limited_to(@talk_circuits(voice.speaker)) }
+}
+
+spec fn Studio.patched_voices(self, voices: [Voice]) -> [Voice] {
+  voices.map(voice => @patched_voice(voice))
+}
 
 fn Studio.mixes<Address: Plain>(self, voices: [Voice]) -> List<Mix<Address>> {
   proved require voices.size <= audio.max_voices
 
+  patched = voices.map(voice => @patched_voice(voice))
   @members.map((person, member) => Mix {
     address: member.login.address,
     session: Session { person, key: member.key },
-    samples: @patched(member.ear).mix(voices),
+    samples: @patched_ear(member.ear).mix(patched),
   })
 }
