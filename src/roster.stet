@@ -65,6 +65,10 @@ pub spec fn Roster.gives_role(self, id: PersonId, role: Role) -> Bool {
 }
 
 fn allowed_by(list: List<CircuitId>?) -> Circuits {
+  claim every c in 0..circuit_count {
+    result[c] == if list is some(given) { given.has(u8(c)) } else { true }
+  }
+
   listed = list else return all_circuits
   var circuits = no_circuits
   for circuit in listed { circuits[circuit] = true }
@@ -75,7 +79,20 @@ fn Person.first_patch(self) -> Patch {
   Patch { revision: 0, talk: allowed_by(@talk), listen: allowed_by(@listen) }
 }
 
+pub spec fn Roster.gives_patch(self, id: PersonId) -> Bool {
+  any person in @people { person.id == id and person.role != :broadcast }
+}
+
 pub fn Roster.first_patches(self) -> Map<PersonId, Patch> {
+  claim every id: PersonId { result.has(id) == @gives_patch(id) }
+  claim every id, patch in result {
+    patch.revision == 0 and any person in @people {
+      person.id == id
+        and patch.talk == allowed_by(person.talk)
+        and patch.listen == allowed_by(person.listen)
+    }
+  }
+
   var patches = Map<PersonId, Patch>()
   for person in @people {
     if person.role != :broadcast { patches[person.id] = person.first_patch() }

@@ -28,7 +28,7 @@ fn outcome(take studio: Studio<u8>, probe: Probe, sender: u8, now: Duration) -> 
   answer(edit studio, probe, sender, now) catch refusal { :refused(refusal) }
 }
 
-// Any request gets the same answer or refusal, whether or not a frame has been sent.
+// Each of those gets the same answer or refusal, whether or not a frame has been sent.
 pub fn replies_keep_frames_secret(
   edit studio: Studio<u8>,
   speaker: Caller,
@@ -43,6 +43,40 @@ pub fn replies_keep_frames_secret(
   before = outcome(studio, probe, sender, now)
   studio.talk(speaker, number, secret_frame) catch _ {}
   outcome(studio, probe, sender, now) == before
+}
+
+type PatchOutcome = told(PatchStatus) | refused(Refusal)
+
+// With no patch, this is a get.
+fn patch_outcome(
+  take studio: Studio<u8>,
+  caller: Caller,
+  person: PersonId,
+  patch: Patch?,
+) -> PatchOutcome {
+  :told(match patch {
+    some(given) => studio.set_patch(caller, person, given)
+    none => studio.get_patch(caller, person)
+  }) catch refusal {
+    :refused(refusal)
+  }
+}
+
+// The same goes for setting or getting a patch.
+pub fn patches_keep_frames_secret(
+  edit studio: Studio<u8>,
+  speaker: Caller,
+  number: Size,
+  secret_frame: Frame,
+  caller: Caller,
+  person: PersonId,
+  patch: Patch?,
+) -> Bool fails nothing {
+  claim result
+
+  before = patch_outcome(studio, caller, person, patch)
+  studio.talk(speaker, number, secret_frame) catch _ {}
+  patch_outcome(studio, caller, person, patch) == before
 }
 
 pub type Event = talk(speaker: Caller, number: Size, frame: Frame, overdue_ticks: Size) | tick

@@ -32,6 +32,7 @@ pub fn run(socket: net.Socket, roster: Roster, tokens: config.Tokens) {
   // There's no way around the functions whose claims say who's let in and what's sent.
   claim never uses Studio.join except [Server.join]
   claim never uses Studio.talk except [Server.handle]
+  claim never uses Studio.set_patch except [Server.handle]
   claim never uses Studio.tick except [Server.send_mixes]
   claim never uses Udp except [Server.send, Udp.receive, Udp.receive_now]
   claim never uses Server.send except [Server.handle, Server.send_mixes]
@@ -136,6 +137,14 @@ fn Server.handle(edit self, sender: net.Peer, datagram: [u8]) {
   claim before Studio<net.Peer>.talk(_, caller, number, frame, _) {
     wire.decode(datagram) is some(:command(session, command))
       and command == :talk(number, frame)
+      and caller.id == session.person
+      and Studio<net.Peer>.authenticate(_, session, sender, _) returned _
+  }
+
+  // The same goes for a patch that's set.
+  claim before Studio<net.Peer>.set_patch(_, caller, person, patch) {
+    wire.decode(datagram) is some(:command(session, command))
+      and command == :set_patch(person, patch)
       and caller.id == session.person
       and Studio<net.Peer>.authenticate(_, session, sender, _) returned _
   }

@@ -93,6 +93,10 @@ pub type Studio<Address> {
   }
   claim every method except [join, member] { identical(@latest_logins, old @latest_logins) }
 
+  // Nothing but a set changes a patch, and nothing changes who has one.
+  claim every method except [set_patch, member] { identical(@patches, old @patches) }
+  claim every id: PersonId { @patches.has(id) == @roster.gives_patch(id) }
+
   // No address is sent two people's mixes.
   claim every id, member in @members {
     every other_id, other in @members {
@@ -101,6 +105,8 @@ pub type Studio<Address> {
   }
 
 pub fn Studio.new<Address>(roster: Roster) -> Studio<Address> {
+  claim identical(result.patches, roster.first_patches())
+
   Studio { roster, patches: roster.first_patches() }
 }
 
@@ -284,6 +290,12 @@ pub fn Studio.subscribe(edit self, caller: Caller, revision: Size, volumes: Volu
 // A patch as it's now in force, and whether its person has a session.
 pub data PatchStatus { person: PersonId, patch: Patch, is_joined: Bool }
 
+spec fn Studio.is_status_of(self, person: PersonId, status: PatchStatus) -> Bool {
+  status.person == person
+    and @patches.get(person) == status.patch
+    and status.is_joined == @members.has(person)
+}
+
 table may_get_patch(role: Role, is_own: Bool) -> Bool {
   :producer       | _    => true
   :host or :guest | true => true
@@ -291,6 +303,15 @@ table may_get_patch(role: Role, is_own: Bool) -> Bool {
 }
 
 pub fn Studio.get_patch(self, caller: Caller, person: PersonId) -> PatchStatus {
+  spec role = @members.get(caller.id)?.ear.role
+  claim if role != :producer and (role == :broadcast or person != caller.id) {
+    fails :not_allowed
+  } else if not @roster.gives_patch(person) {
+    fails :no_such_patch
+  } else {
+    succeeds and @is_status_of(person, result)
+  }
+
   if not may_get_patch(@member(caller).ear.role, person == caller.id) { fail Refusal.not_allowed }
   patch = @patches.get(person) else fail Refusal.no_such_patch
   PatchStatus { person, patch, is_joined: @members.has(person) }
@@ -299,6 +320,25 @@ pub fn Studio.get_patch(self, caller: Caller, person: PersonId) -> PatchStatus {
 // Replaces a patch only if the new one has the very next revision. So a repeat changes nothing, and
 // nor does a set from a producer whom another has beaten.
 pub fn Studio.set_patch(edit self, caller: Caller, person: PersonId, patch: Patch) -> PatchStatus {
+  claim if (old @members).get(caller.id)?.ear.role != :producer {
+    fails :not_allowed
+  } else if not @roster.gives_patch(person) {
+    fails :no_such_patch
+  } else {
+    succeeds and @is_status_of(person, result)
+  }
+
+  claim identical(self, Studio { ..old self, patches: @patches })
+  claim every id, before in old @patches {
+    is_replaced = succeeds and id == person and patch.revision == before.revision + 1
+    @patches.get(id) == if is_replaced { patch } else { before }
+  }
+
+  // A revision is never used again, so no copy of a set that was applied or beaten can undo a cut.
+  claim every id, before in old @patches {
+    @patches[id] == before or before.revision < @patches[id].revision <= patch.revision
+  }
+
   if @member(caller).ear.role != :producer { fail Refusal.not_allowed }
   edit current = @patches.get(person) else fail Refusal.no_such_patch
   if patch.revision == current.revision + 1 { current = patch }

@@ -66,6 +66,16 @@ pub fn decode(datagram: [u8]) -> Request? {
       and ends_with_samples(datagram, frame.samples)
   }
 
+  // Only a set is read as one, and it has its datagram's sender, person, revision and lists.
+  claim if result is some(:command(session, :set_patch(person, patch))) {
+    datagram.get(3) == 0x08
+      and datagram.get(4) == session.person
+      and datagram.get(21) == person
+      and datagram.be64(22) == u64(patch.revision)
+      and (datagram.be32(30) is some(talk) and are_bits_of(patch.talk, talk))
+      and (datagram.be32(34) is some(listen) and are_bits_of(patch.listen, listen))
+  }
+
   var fields = cursor.new(try datagram.strip_prefix(prefix))
   request = read_request(edit fields) catch _ { return none }
   if fields.is_at_end() { request } else { none }
