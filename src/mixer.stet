@@ -57,7 +57,7 @@ pub fn Ear.limited_to(self, allowed: Circuits) -> Ear {
 }
 
 // A voice that's on several circuits is heard once, at the loudest of their volumes.
-fn Ear.loudest_volume(self, circuits: Circuits) -> Volume {
+pub fn Ear.loudest_volume(self, circuits: Circuits) -> Volume {
   claim every c in 0..circuit_count {
     if circuits[c] { @volumes[c] <= result }
   }
@@ -117,7 +117,7 @@ fn Ear.gain(self, voice: Voice) -> Gain {
   }
 }
 
-spec fn Ear.exact_total(self, voices: [Voice], i: Int) -> Int {
+pub spec fn Ear.exact_total(self, voices: [Voice], i: Int) -> Int {
   voices.sum(voice => @gain(voice) * (voice.frame.samples.get(i) else 0))
 }
 

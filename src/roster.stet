@@ -19,7 +19,7 @@ pub Person is Json { null_is_none = false }
 
 pub data Roster is Json { people: List<Person>, on_air: List<CircuitId> }
 
-spec fn are_distinct(people: [Person]) -> Bool {
+pub spec fn are_distinct(people: [Person]) -> Bool {
   every i in 0..people.size {
     every j in 0..i {
       people[i].id != people[j].id and people[i].name != people[j].name

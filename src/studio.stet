@@ -1,12 +1,12 @@
 // Who has joined, what each of them may do, and what each hears. Nothing here waits or uses the
 // network.
-part secrecy
+part patching, secrecy
 
 import sha256
 import ./audio { Circuits, Frame, Patch, PersonId, Route, Samples, Voice }
 import ./jitter
 import ./mixer { Ear, Role, Volumes }
-import ./roster { Person, Roster }
+import ./roster { Person, Roster, are_distinct }
 
 const session_timeout = 5s
 
