@@ -1,7 +1,7 @@
 # Notes
 
 ## Open questions for the owner
-- **Should a set that skipped ahead stay rejected for good?** With revision 2 in force, a set with revision 4 changes nothing. But if a cut then takes revision 3, a delayed copy of that set is exactly one more, so it's applied and can undo the cut. The server can't tell it from a new set with the same bytes. So rule 8 relies on producers' devices only adding 1 to a revision that they've been told, as PROTOCOL.md asks. Enforcing that would take another field in the messages.
+- **Should listening in be an exception to rules 1, 2 or 7?** The ticket says that a producer "hears what that person hears", but it doesn't lift those rules, so they win where they clash with it. She doesn't hear her own voice (1), a host's private talkback or the ducking that would give it away (2), or a circuit that her own patch forbids (7). So she can't judge how loud she or a cue is in that ear, or how quiet a guest is under a cue.
 
 ## Rules that must always hold
 1. I never hear my own voice, however my circuits overlap, and however many frames play on one tick.
@@ -9,9 +9,11 @@
 3. All of a tick's frames are added exactly and clamped once at the end, so loud voices never wrap around into noise.
 4. While a producer talks to me privately, everything else in my ear is lowered, and afterward it comes back by itself.
 5. A missing frame is silence. It holds up nobody else, and no frame is played twice, or after a later one of its own kind (circuit or private) from the same session.
-6. Nobody can speak or listen as me without my token, and only a producer can talk privately.
+6. Nobody can speak or listen as me without my token, and only a producer can talk privately. A producer who listens in does so as herself, with her own token.
 7. Nobody is heard on a circuit that they may not talk on, or hears one that they may not listen to, whatever their device sends.
-8. While the server runs, only a producer's set changes a patch. No rejoin, and no delayed or repeated datagram, undoes a cut.
+8. While the server runs, only a producer's set changes a patch. No rejoin, and no delayed or repeated datagram, undoes a cut. That relies on a producer's device never counting a patch's revisions ahead of the server's replies.
+9. Only a producer can listen in.
+10. Listening in changes nobody else's mix.
 
 ## Other rules
 PROTOCOL.md has the rules for clients.
@@ -24,7 +26,9 @@ PROTOCOL.md has the rules for clients.
 - A frame with no circuit left is silence, and isn't refused. Patches never change a frame's timing, or whether it's a repeat.
 - A circuit that a listener may not listen to counts as volume 0 on that tick. Their subscription is kept, so the volume returns once the circuit is allowed.
 - Patches don't restrict private talkback, or change ducking.
-- Any request with a good session keeps it alive, even if it's then refused. That includes a private frame, a set and a get. So "no private frames" in rule 2 means a producer who stays joined, as by keep-alives.
+- A producer who listens in on a host or guest has that person's volumes on each tick, in place of her own, for the circuits that both of them may listen to. Both of their voices are left out. She hears no private talkback, and is never ducked.
+- She hears silence while that person has no session. Only her own later subscribe or listen in, or the end of her session, stops her following them. They aren't told.
+- Any request with a good session keeps it alive, even if it's then refused. That includes a private frame, a set, a get and a listen in. So "no private frames" in rule 2 means a producer who stays joined, as by keep-alives.
 - The network is trusted. There's no encryption and no defence against a flood, and a short token gets only a warning.
 - A person has one id and one session. Someone who uses two ids counts as two people.
 - The rules of timing, repeats and order apply to a producer's circuit frames and private frames separately, and each kind plays just as it would without the other. Their private frames share one timing, whichever host they're for.
