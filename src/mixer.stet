@@ -30,17 +30,34 @@ pub type Ear {
   pub readonly role: Role,
   pub readonly volumes: Volumes = [0; circuit_count],
   pub readonly duck_ticks_left: Size = 0,
+
+  // The person whom the owner is listening in on.
+  pub readonly follows: PersonId? = none,
 }
   // Only hosts are ducked, so the broadcast never dips when a producer talks.
   claim @role == :host or @duck_ticks_left == 0
 
+  // Only a producer can listen in.
+  claim @role == :producer or @follows is none
+
 pub fn Ear.new(owner: PersonId, role: Role) -> Ear { Ear { owner, role } }
 
-pub fn Ear.subscribe(edit self, volumes: Volumes) { @volumes = volumes }
+pub fn Ear.subscribe(edit self, volumes: Volumes) {
+  @volumes = volumes
+  @follows = none
+}
+
+pub fn Ear.listen_in(edit self, person: PersonId) {
+  proved require @role == :producer
+
+  @follows = person
+}
+
+pub fn Ear.with_volumes(self, volumes: Volumes) -> Ear { Ear { ..self, volumes } }
 
 // This ear, with a volume of 0 for each circuit that isn't allowed.
 pub fn Ear.limited_to(self, allowed: Circuits) -> Ear {
-  claim result.owner == @owner and result.role == @role
+  claim result.owner == @owner and result.role == @role and result.follows == @follows
   claim result.duck_ticks_left == @duck_ticks_left
   claim every c in 0..circuit_count {
     result.volumes[c] == if allowed[c] { @volumes[c] } else { 0 }
@@ -102,7 +119,8 @@ fn Ear.circuits_percent(self) -> Int {
 }
 
 fn Ear.gain(self, voice: Voice) -> Gain {
-  claim if voice.speaker != @owner and voice.frame.route is :circuits(circuits) {
+  spec is_someone_else = voice.speaker != @owner and voice.speaker != @follows
+  claim if is_someone_else and voice.frame.route is :circuits(circuits) {
     result == @loudest_volume(circuits) * if @duck_ticks_left > 0 { 25 } else { 100 }
   }
 
@@ -110,7 +128,7 @@ fn Ear.gain(self, voice: Voice) -> Gain {
     result == if @role == :host and host == @owner { 10_000 } else { 0 }
   }
 
-  if voice.speaker == @owner { return 0 }
+  if voice.speaker == @owner or voice.speaker == @follows { return 0 }
   match voice.frame.route {
     :circuits(circuits) => @loudest_volume(circuits) * @circuits_percent()
     :private(_) => if @hears_privately(voice) { unity_gain } else { 0 }

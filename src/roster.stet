@@ -64,6 +64,10 @@ pub spec fn Roster.gives_role(self, id: PersonId, role: Role) -> Bool {
   any person in @people { person.id == id and person.role == role }
 }
 
+pub fn Roster.is_host_or_guest(self, id: PersonId) -> Bool {
+  @people.any(person => person.id == id and person.role is :host | :guest)
+}
+
 fn allowed_by(list: List<CircuitId>?) -> Circuits {
   claim every c in 0..circuit_count {
     result[c] == if list is some(given) { given.has(u8(c)) } else { true }

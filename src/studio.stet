@@ -24,6 +24,7 @@ pub table Refusal | code: u8 {
   not_allowed     | 5
   no_such_host    | 6
   no_such_patch   | 7
+  no_such_ear     | 8
 }
 
 // Where a person joined from. `hello_at` is when their cookie was issued, which tells a repeated
@@ -35,6 +36,8 @@ type Member<Address> {
   key: SessionKey,
   last_heard_at: Duration,
   ear: Ear,
+
+  // Subscribing and listening in share this.
   subscription_revision: Size? = none,
 
   // Each kind has its own timing, or a cue could cut or shift what its producer says on air.
@@ -53,6 +56,12 @@ spec fn Member.is_fresh(self) -> Bool {
 
 spec fn Member.holds(self, frame: Frame) -> Bool {
   @circuit_frames.holds(frame) or @private_frames.holds(frame)
+}
+
+// Returns the revision that's in force, unless this one is higher.
+fn Member.overtaking_revision(self, revision: Size) -> Size? {
+  current = try @subscription_revision
+  if current >= revision { current } else { none }
 }
 
 // One tick of sound for one member.
@@ -263,8 +272,8 @@ fn Studio.member<Address>(self, caller: Caller) -> edit Member<Address> {
   @members.get(caller.id) else panic("a Caller is used before anyone else can leave or join")
 }
 
-// Replaces all of the caller's volumes, unless a later revision has overtaken this one. Returns the
-// revision that's now in force.
+// Replaces all of the caller's volumes and ends any listening in, unless a later revision has
+// overtaken this one. Returns the revision that's now in force.
 pub fn Studio.subscribe(edit self, caller: Caller, revision: Size, volumes: Volumes) -> Size {
   claim succeeds == ((old @members).get(caller.id)?.ear.role != :broadcast)
   claim if fails { identical(self, old self) }
@@ -280,9 +289,22 @@ pub fn Studio.subscribe(edit self, caller: Caller, revision: Size, volumes: Volu
 
   edit member = @member(caller)
   if member.ear.role == :broadcast { fail Refusal.not_allowed }
-  if member.subscription_revision is some(current) and current >= revision { return current }
+  if member.overtaking_revision(revision) is some(current) { return current }
 
   member.ear.subscribe(volumes)
+  member.subscription_revision = revision
+  revision
+}
+
+// Takes the place of a subscribe, and likewise returns the revision that's now in force.
+pub fn Studio.listen_in(edit self, caller: Caller, revision: Size, person: PersonId) -> Size {
+  if @member(caller).ear.role != :producer { fail Refusal.not_allowed }
+  if not @roster.is_host_or_guest(person) { fail Refusal.no_such_ear }
+
+  edit member = @member(caller)
+  if member.overtaking_revision(revision) is some(current) { return current }
+
+  member.ear.listen_in(person)
   member.subscription_revision = revision
   revision
 }
@@ -486,6 +508,14 @@ fn Studio.play_frames(edit self) -> List<Voice> {
 // The member's own ear keeps its volumes, so each returns once its circuit is allowed again.
 fn Studio.patched_ear(self, ear: Ear) -> Ear { ear.limited_to(@listen_circuits(ear.owner)) }
 
+// A producer who listens in takes just the other person's volumes, after their patch. The ear stays
+// hers, so it doesn't hear her own voice or their talkback, and isn't ducked.
+fn Studio.tuned_ear(self, ear: Ear) -> Ear {
+  person = ear.follows else return ear
+  followed = @members.get(person) else return ear.with_volumes([0; audio.circuit_count])
+  ear.with_volumes(@patched_ear(followed.ear).volumes)
+}
+
 // A frame was limited when it arrived, but its speaker may have been cut while it waited.
 fn Studio.patched_voice(self, voice: Voice) -> Voice {
   Voice { ..voice, frame: voice.frame.limited_to(@talk_circuits(voice.speaker)) }
@@ -502,6 +532,6 @@ fn Studio.mixes<Address: Plain>(self, voices: [Voice]) -> List<Mix<Address>> {
   @members.map((person, member) => Mix {
     address: member.login.address,
     session: Session { person, key: member.key },
-    samples: @patched_ear(member.ear).mix(patched),
+    samples: @patched_ear(@tuned_ear(member.ear)).mix(patched),
   })
 }

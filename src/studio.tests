@@ -20,6 +20,7 @@ fn Destination.route(self) -> Route {
 
 type Producer = Who where it >= 4
 type Host = Who where 1 <= it <= 2
+type HostOrGuest = Who where 1 <= it <= 3
 type Lead = Int where -10 <= it <= 10
 type FewFrames = Int where 1 <= it <= 9
 
@@ -46,7 +47,7 @@ fn ModelPatch.real(self) -> Patch {
   }
 }
 
-// How far a set's revision is ahead of the one in force.
+// How far a request's revision is ahead of the one in force.
 table Revision | lead: Int {
   next         | 1
   same         | 0
@@ -58,6 +59,8 @@ data Change { person: Who, talk: [Bool; 3], listen: [Bool; 3] }
 
 type Step =
   | subscribe(Who, [Volume; 3])
+  | listen_in(Producer, HostOrGuest)
+  | try_to_listen_in(Who, Who, Revision)
   | set_patch(Producer, Change)
   | try_to_set_patch(Who, Change, Revision)
   | rejoin(Who)
@@ -79,6 +82,8 @@ type Model {
   sent: List<Sent> = [],
   percents: [[Volume; 3]; 6] = [[100, 100, 0], [0; 3], [0; 3], [0; 3], [0; 3], [0; 3]],
   ducked_until: [Int; 6] = [0; 6],
+  listens_in_on: [Who?; 6] = [none; 6],
+  revisions: [Int; 6] = [-1; 6],  // -1 until a session has subscribed or listened in
   patches: [ModelPatch; 6] = [ModelPatch {}; 6],
 }
 
@@ -122,7 +127,9 @@ fn Model.lets_through(self, sent: Sent, listener: Who, circuit: Int) -> Bool {
 }
 
 fn Model.heard_by(edit self, listener: Who) -> List<Int> {
-  others = @sent.filter(sent => sent.due == @now and sent.speaker != listener)
+  wearer = @listens_in_on[listener] else listener
+  others =
+    @sent.filter(sent => sent.due == @now and sent.speaker != listener and sent.speaker != wearer)
   if others.any(sent => sent.destination == :person(listener)) {
     @ducked_until[listener] = @now + 25
   }
@@ -134,8 +141,11 @@ fn Model.heard_by(edit self, listener: Who) -> List<Int> {
     weight = match sent.destination {
       :person(host) => if host == listener { 400 } else { 0 }
       :circuits(is_on) => {
-        circuits = [0, 1, 2].filter(c => is_on[c] and @lets_through(sent, listener, c))
-        shared_percents = circuits.map(c => Int(@percents[listener][c]))
+        circuits = [0, 1, 2].filter(c => {
+          is_on[c] and @lets_through(sent, wearer, c) and @lets_through(sent, listener, c)
+        })
+
+        shared_percents = circuits.map(c => Int(@percents[wearer][c]))
         quarters * (shared_percents.max() else 0)
       }
     }
@@ -167,6 +177,8 @@ fn Trial.join(edit self, who: Who) {
   _ = @studio.join(person(who), Login { address: who, hello_at: @joins * 1ms }, key(), 0s)
   @model.sent.retain(sent => sent.speaker != who)
   @model.ducked_until[who] = 0
+  @model.listens_in_on[who] = none
+  @model.revisions[who] = -1
   if roles[who] != :broadcast { @model.percents[who] = [0; 3] }
 }
 
@@ -177,6 +189,25 @@ fn Trial.subscribe(edit self, who: Who, revision: Size, percents: [Volume; 3]) {
   } else {
     expect @studio.subscribe(caller, revision, volumes(percents)) == revision
     @model.percents[who] = percents
+    @model.listens_in_on[who] = none
+    @model.revisions[who] = revision
+  }
+}
+
+fn Trial.listen_in(edit self, who: Who, wearer: Who, revision: Revision = :next) {
+  caller = @caller(who)
+  number = max(@model.revisions[who] + revision.lead, 0)
+  if roles[who] != :producer {
+    expect @studio.listen_in(caller, number, wearer) fails :not_allowed
+  } else if roles[wearer] is :producer | :broadcast {
+    expect @studio.listen_in(caller, number, wearer) fails :no_such_ear
+  } else {
+    if number > @model.revisions[who] {
+      @model.listens_in_on[who] = wearer
+      @model.revisions[who] = number
+    }
+
+    expect @studio.listen_in(caller, number, wearer) == @model.revisions[who]
   }
 }
 
@@ -240,9 +271,11 @@ test "every mix matches the model's" (first_percents: [[Volume; 3]; 6], steps: L
     trial.subscribe(u8(who), 0, percents)
   }
 
-  for index, step in steps {
+  for step in steps {
     match step {
-      :subscribe(who, percents) => trial.subscribe(who, index + 1, percents)
+      :subscribe(who, percents) => trial.subscribe(who, trial.model.revisions[who] + 1, percents)
+      :listen_in(producer, wearer) => trial.listen_in(producer, wearer)
+      :try_to_listen_in(who, wearer, revision) => trial.listen_in(who, wearer, revision)
       :set_patch(producer, change) => trial.set_patch(producer, change, :next)
       :try_to_set_patch(who, change, revision) => trial.set_patch(who, change, revision)
       :rejoin(who) => trial.join(who)
@@ -276,6 +309,20 @@ test "whenever a guest is cut or put on air while a frame waits, mixes match the
   }
 }
 
+test "a producer who listens in has a circuit only if her patch and the guest's both allow it" {
+  var trial = Trial {}
+  for who in 0..6 { trial.join(u8(who)) }
+  trial.subscribe(3, 0, [50, 0, 0])
+  trial.listen_in(4, 3)
+  for who in 3..=4 {
+    listen = [each(true, false), true, true]
+    trial.set_patch(5, Change { person: u8(who), talk: [true; 3], listen }, :next)
+  }
+
+  for who in 1..6 { trial.talk(u8(who), 0, :circuits([true; 3]), noise(who)) }
+  for _ in 0..3 { trial.tick() }
+}
+
 test "a host hears both kinds of frame from 127 producers on one tick, in one exact sum" {
   (level, expected) = each((2, 381), (32_767, 32_767), (-32_768, -32_768))
   people = List.filled_by(128, id => {
@@ -306,13 +353,20 @@ type FewTicks = Int where 0 <= it <= 6
 data Arrival { burst: Burst, overdue_ticks: FewTicks, ticks_after: FewTicks }
 
 // Returns every tick's mixes when everyone listens at this volume, and only some bursts are sent.
-fn mixes_for(arrivals: [Arrival], volume: Volume, is_sent: fn(Burst) -> Bool) -> List<Mix<u8>> {
+// Producer 5 listens in on any `wearer`.
+fn mixes_for(
+  arrivals: [Arrival],
+  volume: Volume,
+  wearer: HostOrGuest?,
+  is_sent: fn(Burst) -> Bool,
+) -> List<Mix<u8>> {
   var trial = Trial {}, mixes = List<Mix<u8>>(), now = first_tick
   for who in 0..6 {
     trial.join(u8(who))
     trial.subscribe(u8(who), 0, [volume; 3])
   }
 
+  if wearer is some(who) { trial.listen_in(5, who) }
   for index, arrival in arrivals {
     burst = arrival.burst
     if is_sent(burst) {
@@ -333,9 +387,10 @@ fn mixes_for(arrivals: [Arrival], volume: Volume, is_sent: fn(Burst) -> Bool) ->
 test "in any traffic, whoever isn't addressed hears just what they would with no private frames" (
   arrivals: List<Arrival>,
   is_host_2_addressed: Bool,
+  wearer: HostOrGuest?,
 ) {
-  with_cues = mixes_for(arrivals, 100, burst => burst.host != 2 or is_host_2_addressed)
-  without_cues = mixes_for(arrivals, 100, burst => burst.host is none)
+  with_cues = mixes_for(arrivals, 100, wearer, burst => burst.host != 2 or is_host_2_addressed)
+  without_cues = mixes_for(arrivals, 100, wearer, burst => burst.host is none)
   expect with_cues.size == without_cues.size
   for i, mix in with_cues {
     is_addressed = mix.address == 1 or (mix.address == 2 and is_host_2_addressed)
@@ -347,7 +402,16 @@ test "in any traffic, private frames play just as they would with no circuit fra
   arrivals: List<Arrival>,
 ) {
   // With no volume, only the broadcast hears a circuit.
-  with_circuits = mixes_for(arrivals, 0, _ => true).filter(mix => mix.address != 0)
-  cues_alone = mixes_for(arrivals, 0, burst => burst.host is not none)
+  with_circuits = mixes_for(arrivals, 0, none, _ => true).filter(mix => mix.address != 0)
+  cues_alone = mixes_for(arrivals, 0, none, burst => burst.host is not none)
   expect with_circuits == cues_alone.filter(mix => mix.address != 0)
+}
+
+test "in any traffic, listening in changes nobody else's mix" (
+  arrivals: List<Arrival>,
+  wearer: HostOrGuest,
+) {
+  while_listening = mixes_for(arrivals, 100, wearer, _ => true).filter(mix => mix.address != 5)
+  expect while_listening
+    == mixes_for(arrivals, 100, none, _ => true).filter(mix => mix.address != 5)
 }
