@@ -28,6 +28,7 @@ Each message is one UDP datagram. It begins with the bytes `T`, `B` and 1 (the v
 | `07` | talk privately | session, number, host, samples | |
 | `08` | set patch | session, person, revision, talk, listen | patch |
 | `09` | get patch | session, person | patch |
+| `0a` | listen in | session, revision, person | subscribed |
 
 ## From the server
 
@@ -49,6 +50,7 @@ Each message is one UDP datagram. It begins with the bytes `T`, `B` and 1 (the v
 | 5 | This role may not do that |
 | 6 | That person isn't a host, or hasn't joined, so nobody heard the frame |
 | 7 | That person is a broadcast, or isn't in the studio file, so they have no patch |
+| 8 | That person isn't a host or guest in the studio file, so nobody can listen in on them |
 
 ## Patches
 A person's patch is the circuits that they may talk on, and those that they may listen to. Frames and subscribes can name other circuits without being refused, but nothing is heard on those.
@@ -56,11 +58,20 @@ A person's patch is the circuits that they may talk on, and those that they may 
 - A producer may set or get anyone's patch, whether or not that person has joined. A host or guest may only get their own, as for an on-air light. Refusal 4 comes before 5, and 5 before 7.
 - Each patch has its own revision, which is 0 when the server starts. A set replaces both lists, but only if its revision is exactly one more than the one in force. Either way, the reply gives what's now in force.
 
+## Listening in
+From the tick after a producer listens in on a host or guest, she hears what they hear, at their levels, instead of her own subscription. It follows their subscribes and their patch. Her mixes still have her session, and go to her address.
+
+- Her mix never has her own voice, a circuit that her own patch forbids, or a host's private talkback and its ducking.
+- It takes the place of a subscribe. The two share her session's revision, and each needs a higher one than is in force. So a later subscribe ends it, and a new session starts without it.
+- The person needn't have joined. She hears silence while they have no session, and follows them again when they join.
+- Several producers may listen in on one person.
+- Refusal 4 comes before 5, and 5 before 8, whatever the revision. A refused request leaves the revision, and what she hears, as they were.
+
 ## What a client has to do
-- **Repeat hello, join, subscribe, set patch and get patch until they're answered.** Repeats are harmless.
+- **Repeat hello, join, subscribe, listen in, set patch and get patch until they're answered.** Repeats are harmless.
 - **Use one socket for one person.** A join ends that person's other session, and any other session at that address and port.
 - **Send something every second or so.** A session ends after 5 seconds with no request, even the broadcast's.
-- **Subscribe after each join.** A session starts with no circuits. Each subscribe replaces all of the volumes, and needs a higher revision than the last.
+- **Subscribe after each join.** A session starts with no circuits. Each subscribe replaces all of the volumes, and needs a higher revision than the last subscribe or listen in.
 - **Give a set the revision that the server last told you for that person, plus 1.** Never count ahead of the replies. Such a set changes nothing at first, but a delayed copy could arrive when its revision is the next one, and undo a cut.
 - **Compare a set's reply with the lists that you sent.** If they differ, your set isn't in force, even if the revision is yours. So a cut that another producer has beaten needs a new set.
 - **Add 1 to the number for each frame,** with one count for both kinds of talk, and one frame of either kind for each 10 ms. It can start anywhere, but to go back takes a new session. The server times and orders each kind by itself, so a number that one kind has used is still new to the other.

@@ -816,8 +816,10 @@ test "an empty list in the studio file allows no circuits" {
 
 const air_id: u8 = 0
 const ann_id: u8 = 1
+const bob_id: u8 = 2
 const gus_id: u8 = 3
 const pat_id: u8 = 4
+const sam_id: u8 = 5
 const all_32: u32 = 0xffff_ffff
 
 fn patch_fields(person: u8, revision: u64, talk: u32, listen: u32) -> List<u8> {
@@ -1003,8 +1005,8 @@ test "when two producers set one patch at once, one wins and both are told which
   })
 }
 
-test "a private frame, a set or a get keeps its session alive, even if it's refused" {
-  kind = each(0x07, 0x08, 0x09)
+test "a private frame, set, get or listen in keeps its session alive, even if it's refused" {
+  kind = each(0x07, 0x08, 0x09, 0x0a)
   person = each(ann_id, air_id)
   with_server(() => {
     ann = join("ann")
@@ -1014,12 +1016,219 @@ test "a private frame, a set or a get keeps its session alive, even if it's refu
     reply = match kind {
       0x07 => exchange(pat.device, pat.private_frame(0, person, 5))
       0x08 => pat.set_patch(person, 1, talk: 0, listen: 0)
-      else => pat.get_patch(person)
+      0x09 => pat.get_patch(person)
+      else => pat.listen_in(0, person)
     }
 
     expect reply.starts_with(packet(0xff, [])) == (person == air_id)
     wait(4s)
     pat.skip_mixes()
     expect pat.is_joined()
+  })
+}
+
+fn file_with_guest_on_air() -> Text {
+  studio_file.replace(`"gus"`, `"gus", "talk": [0, 2], "listen": [0, 2]`)
+}
+
+fn Client.listen_in(self, revision: u64, person: u8) -> List<u8> {
+  @request(0x0a, concat([revision.be_bytes(), [person]]))
+}
+
+test "a producer hears a host's mix from the tick after she listens in, until she subscribes" {
+  with_server(file_with_guest_on_air(), () => {
+    clients = join_everyone()
+    [_, ann, bob, gus, pat, sam] = clients else panic("six have joined")
+    expect ann.subscribe(0, [50, 0, 200]) == subscribed(0)
+    expect pat.subscribe(1, [100, 100]) == subscribed(1)
+    heard = perform(clients, tick => {
+      send(ann.device, ann.frame(tick, 0b001, 7))
+      send(bob.device, bob.frame(tick, 0b001, 100))
+      send(sam.device, sam.frame(tick, 0b010, 1000))
+      send(gus.device, gus.frame(tick, 0b100, 10))
+      if tick == 10 {
+        reply = pat.request(0x0a, [0, 0, 0, 0, 0, 0, 0, 2, 1])
+        expect codec.hex(reply) == "544201830000000000000002"
+      }
+
+      if tick == 20 { expect pat.subscribe(3, [100, 100]) == subscribed(3) }
+    })
+
+    expect heard[pat_id] == "0x2 1107x8 70x10 1107x20"
+    expect heard[ann_id] == "0x2 70x38"
+    expect heard[air_id] == "0x2 107x38"
+  })
+}
+
+test "listening in follows a guest's patch and subscribes as they change" {
+  with_server(file_with_guest_on_air(), () => {
+    clients = join_everyone()
+    [_, _, bob, gus, pat, _] = clients else panic("six have joined")
+    expect gus.subscribe(0, [50, 200]) == subscribed(0)
+    expect pat.listen_in(0, gus_id) == subscribed(0)
+    heard = perform(clients, tick => {
+      send(bob.device, bob.frame(tick, 0b011, 100))
+      if tick == 10 { pat.repatch(gus_id, 1, talk: 0b101, listen: 0b011) }
+      if tick == 20 { expect gus.subscribe(1, [30]) == subscribed(1) }
+    })
+
+    expect heard[pat_id] == "0x2 50x8 200x10 30x20"
+    expect heard[gus_id] == heard[pat_id]
+  })
+}
+
+test "listening in is silent while the guest has no session, and follows each one that he starts" {
+  with_server(file_with_guest_on_air(), () => {
+    bob = join("bob")
+    pat = join_and_subscribe("pat", [100])
+    expect pat.listen_in(1, gus_id) == subscribed(1)
+
+    var gus: Client? = none, levels = List<i16>()
+    first_tick = pat.next_mix().0 + 1
+    for tick in 0..540 {
+      send(bob.device, bob.frame(tick, 0b001, 100))
+      if tick == 10 { gus = join_and_subscribe("gus", [50]) }
+      if tick == 20 and gus is some(leaver) { send(leaver.device, packet(0x04, leaver.session)) }
+      if tick == 30 { gus = join_and_subscribe("gus", [200]) }
+
+      (number, level) = pat.next_mix(packet(0x03, pat.session))
+      expect number == first_tick + tick
+      levels.push(level)
+    }
+
+    // His last request comes at the instant of tick 30, so he has just timed out on tick 530.
+    expect runs_of(levels) == "0x10 50x10 0x10 200x499 0x11"
+  })
+}
+
+test "listening in and subscribing share a revision, and a new session starts with neither" {
+  with_server(file_with_guest_on_air(), () => {
+    ann = join_and_subscribe("ann", [50])
+    gus = join_and_subscribe("gus", [200])
+    bob = join("bob")
+    pat = join("pat")
+    expect pat.listen_in(5, ann_id) == subscribed(5)
+    expect pat.listen_in(6, gus_id) == subscribed(6)
+    expect pat.listen_in(5, ann_id) == subscribed(6)
+    expect pat.subscribe(6, [100]) == subscribed(6)
+    heard =
+      rehearse([pat.listens(), ann.listens(), gus.listens(), bob.sends([bob.frame(0, 1, 100)])])
+    expect heard[..3] == ["0x2 200x1 0x37", "0x2 50x1 0x37", "0x2 200x1 0x37"]
+
+    rejoined = [join("pat")]
+    heard_afresh = perform(rejoined, tick => {
+      send(bob.device, bob.frame(100 + tick, 0b001, 100))
+      if tick == 10 { expect rejoined[0].listen_in(0, ann_id) == subscribed(0) }
+      if tick == 20 { expect rejoined[0].subscribe(1, [100]) == subscribed(1) }
+      if tick == 30 { expect rejoined[0].listen_in(1, gus_id) == subscribed(1) }
+    })
+
+    expect heard_afresh == ["0x10 50x10 100x20"]
+  })
+}
+
+test "two producers listen in on one host at once, and each stops by herself" {
+  with_server(file_with_guest_on_air(), () => {
+    clients = join_everyone()
+    [_, ann, bob, gus, _, sam] = clients else panic("six have joined")
+    expect ann.subscribe(0, [200]) == subscribed(0)
+    replies = simulate(only: [], () => {
+      sim.set_max_delay(0s)
+      tasks.map([pat_id, sam_id], id => clients[id].listen_in(0, ann_id))
+    })
+
+    expect replies == [subscribed(0), subscribed(0)]
+    heard = perform(clients, tick => {
+      send(bob.device, bob.frame(tick, 0b001, 10_000))
+      send(gus.device, gus.frame(tick, 0b001, 10_000))
+      if tick == 10 { expect sam.subscribe(1, [10]) == subscribed(1) }
+    })
+
+    expect heard[ann_id] == "0x2 32767x38" and heard[pat_id] == "0x2 32767x38"
+    expect heard[sam_id] == "0x2 32767x8 2000x30"
+    expect heard[air_id] == "0x2 20000x38"
+  })
+}
+
+test "only a producer listens in, and only on a host or guest" {
+  with_server(file_with_guest_on_air(), () => {
+    clients = join_everyone()
+    [_, ann, _, gus, pat, _] = clients else panic("six have joined")
+    for id in [ann_id, gus_id, air_id] { expect clients[id].listen_in(9, bob_id) == refusal(5) }
+    expect ann.listen_in(9, 99) == refusal(5)
+    for person in [air_id, pat_id, sam_id, 99] { expect pat.listen_in(9, person) == refusal(8) }
+
+    revision = u64(9).be_bytes()
+    wrong_key = concat([[pat_id], gus.session[1..]])
+    for person in [ann_id, 99] {
+      expect exchange(pat.device, packet(0x0a, concat([wrong_key, revision, [person]])))
+        == refusal(4)
+    }
+
+    expect pat.listen_in(9, 128).is_empty() and pat.request(0x0a, revision).is_empty()
+    expect pat.subscribe(1, [100]) == subscribed(1) and ann.subscribe(1, [100]) == subscribed(1)
+  })
+}
+
+test "a listen in is refused whatever its revision, and the producer hears what she did before" {
+  revision = u64(each(4, 5, 6))
+  with_server(() => {
+    [_, ann, bob, _, pat, _] = join_everyone() else panic("six have joined")
+    expect ann.subscribe(5, [50]) == subscribed(5)
+    expect pat.listen_in(5, ann_id) == subscribed(5)
+    expect ann.listen_in(revision, bob_id) == refusal(5)
+    expect pat.listen_in(revision, sam_id) == refusal(8)
+    expect pat.subscribe(0, [100]) == subscribed(5)
+    expect rehearse([pat.listens(), bob.sends([bob.frame(0, 1, 100)])])[0] == "0x2 50x1 0x37"
+  })
+}
+
+test "a producer who listens in doesn't hear her own voice, though the host does" {
+  with_server(() => {
+    [_, ann, bob, _, pat, _] = join_everyone() else panic("six have joined")
+    expect ann.subscribe(0, [100]) == subscribed(0)
+    expect pat.listen_in(0, ann_id) == subscribed(0)
+    heard = rehearse([
+      ann.listens(),
+      pat.sends([pat.frame(0, 1, 1000)]),
+      bob.sends([bob.frame(0, 1, 100)]),
+    ])
+    expect heard[..2] == ["0x2 1100x1 0x37", "0x2 100x1 0x37"]
+  })
+}
+
+test "a producer who listens in hears neither a cue for the host nor its ducking" {
+  speaker_id = each(pat_id, sam_id)
+  with_server(() => {
+    clients = join_everyone()
+    [_, ann, bob, _, pat, _] = clients else panic("six have joined")
+    speaker = clients[speaker_id]
+    expect ann.subscribe(0, [100]) == subscribed(0)
+    expect pat.listen_in(0, ann_id) == subscribed(0)
+    heard = perform(clients, tick => {
+      send(bob.device, bob.frame(tick, 0b001, 400))
+      if tick == 10 { send(speaker.device, speaker.private_frame(0, ann_id, 1000)) }
+    })
+
+    expect heard[ann_id] == "0x2 400x10 1100x1 100x24 400x3"
+    expect heard[pat_id] == "0x2 400x38"
+  })
+}
+
+test "listening in doesn't get a producer a circuit that her own patch forbids" {
+  with_server(() => {
+    clients = join_everyone()
+    [_, ann, bob, _, pat, sam] = clients else panic("six have joined")
+    expect ann.subscribe(0, [50, 200]) == subscribed(0)
+    expect pat.listen_in(0, ann_id) == subscribed(0)
+    heard = perform(clients, tick => {
+      send(bob.device, bob.frame(tick, 0b011, 100))
+      if tick == 10 { sam.repatch(pat_id, 1, talk: all_32, listen: 0b001) }
+      if tick == 20 { sam.repatch(pat_id, 2, talk: all_32, listen: 0) }
+      if tick == 30 { sam.repatch(pat_id, 3, talk: all_32, listen: all_32) }
+    })
+
+    expect heard[pat_id] == "0x2 200x8 50x10 0x10 200x10"
+    expect heard[ann_id] == "0x2 200x38"
   })
 }

@@ -201,6 +201,7 @@ fn Server.obey(edit self, caller: Caller, command: Command) -> Reply? {
     :keep_alive => {}
     :subscribe(revision, volumes) =>
       return :subscribed(@studio.subscribe(caller, revision, volumes))
+    :listen_in(revision, person) => return :subscribed(@studio.listen_in(caller, revision, person))
     :talk(number, frame) =>
       @studio.talk(caller, number, frame, overdue_ticks(@next_tick, @uptime()))
     :set_patch(person, patch) => return :patch(@studio.set_patch(caller, person, patch))

@@ -20,6 +20,7 @@ pub type Command =
   | talk(number: Size, frame: Frame)
   | set_patch(person: PersonId, patch: Patch)
   | get_patch(person: PersonId)
+  | listen_in(revision: Size, person: PersonId)
 
 pub type Reply =
   | cookie(List<u8>)
@@ -100,6 +101,7 @@ fn read_request(edit fields: Cursor) -> Request {
     0x07 => :command(read_session(edit fields), read_talk(edit fields, read_private))
     0x08 => :command(read_session(edit fields), read_set_patch(edit fields))
     0x09 => :command(read_session(edit fields), :get_patch(read_person(edit fields)))
+    0x0a => :command(read_session(edit fields), read_listen_in(edit fields))
     else => fail Malformed {}
   }
 }
@@ -117,6 +119,11 @@ fn read_subscribe(edit fields: Cursor) -> Command {
   var volumes: Volumes = [0; circuit_count]
   for edit volume in volumes { volume = Volume.of(fields.u8()) else fail Malformed {} }
   :subscribe(revision, volumes)
+}
+
+fn read_listen_in(edit fields: Cursor) -> Command {
+  revision = read_number(edit fields)
+  :listen_in(revision, read_person(edit fields))
 }
 
 fn read_circuits(edit fields: Cursor) -> Circuits {

@@ -10,6 +10,7 @@ test "a request with a byte too few or too many is ignored" {
     (0x07, 990),
     (0x08, 38),
     (0x09, 22),
+    (0x0a, 30),
   )
   expect decode(zeros(u8(kind), size)) is not none
   expect decode(zeros(u8(kind), size + 1)) is none
@@ -24,8 +25,9 @@ test "a request with a number out of range is ignored" {
   expect decode(datagram) is none
 }
 
-test "a request for a patch with its person or revision out of range is ignored" {
-  (kind, size, offset) = each((0x08, 38, 21), (0x08, 38, 22), (0x09, 22, 21))
+test "a set, get or listen in with its person or revision out of range is ignored" {
+  (kind, size, offset) =
+    each((0x08, 38, 21), (0x08, 38, 22), (0x09, 22, 21), (0x0a, 30, 21), (0x0a, 30, 29))
   var datagram = zeros(u8(kind), size)
   datagram[offset] = 128
   expect decode(datagram) is none
