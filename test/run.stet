@@ -1,7 +1,8 @@
 // Runs the built server at its largest size, on real sockets: 128 people who all talk at once on
 // all 32 circuits. A busy machine may make frames late, so their share is reported and not judged.
 // But every mix has to be exactly right for the frames that are in it. Before that, it
-// checks how a late server reads a real socket. After it, a producer sets all 128 patches.
+// checks how a late server reads a real socket. After it, 127 producers listen in on one host, and
+// then one of them sets all 128 patches.
 import exec
 import io
 import net
@@ -9,6 +10,7 @@ import settings
 import tasks
 
 const people = 128
+const host_id = people - 1
 const frame_count = 500
 const token_suffix = "0123456789abcdef"
 
@@ -54,7 +56,14 @@ fn join(id: Int, port: net.Port) -> Client {
   client
 }
 
-fn Client.subscribe(self) { send(@socket, 0x05, concat([@session, [0; 8], [200; 32]])) }
+fn Client.subscribe(self, revision: u64 = 0) {
+  send(@socket, 0x05, concat([@session, revision.be_bytes(), [200; 32]]))
+}
+
+fn Client.listen_in_on_host(self, revision: u64) {
+  send(@socket, 0x0a, concat([@session, revision.be_bytes(), [u8(host_id)]]))
+  if receive(@socket, 0x83) != revision.be_bytes() { panic("a producer isn't listening in") }
+}
 
 fn Client.samples(self) -> List<u8> {
   var bytes = List<u8>()
@@ -131,7 +140,7 @@ fn main() {
   program = Env.get("PROGRAM") else panic("PROGRAM isn't set")
   port = settings.port("PORT") else panic("PORT isn't set")
   entries = List.filled_by(people, id => {
-    role = if id == 0 { "producer" } else { "host" }
+    role = if id == host_id { "host" } else { "producer" }
     "\{\"id\":{id},\"name\":\"person{id}\",\"role\":\"{role}\"}"
   })
 
@@ -156,12 +165,19 @@ fn main() {
   heard = tasks.map(clients, client => client.converse(0, _ => true)).sum()
   Console.print("{heard} of {people * (people - 1) * frame_count} frames were heard")
 
+  _ = tasks.map(clients, client => {
+    if client.id != host_id { client.listen_in_on_host(revision: 1) }
+    _ = client.converse(frame_count, id => id != host_id)
+    client.subscribe(revision: 2)
+    receive(client.socket, 0x83)
+  })
+
   clients[0].split_into_fours()
   _ = tasks.map(clients, client => {
     // Reading up to this reply skips the mixes that were sent before the patches were set.
     send(client.socket, 0x09, concat([client.session, [u8(client.id)]]))
     _ = receive(client.socket, 0x85)
-    client.converse(frame_count, id => id % 32 == client.id % 32)
+    client.converse(2 * frame_count, id => id % 32 == client.id % 32)
   })
 
   if exec.stop(server, :term, 10s) is not :exited(0) { panic("the server didn't stop cleanly") }
