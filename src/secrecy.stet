@@ -99,6 +99,7 @@ spec fn sound_alike(a: Studio<u8>, b: Studio<u8>, listener: PersonId) -> Bool {
       b.members.get(id) is some(twin)
         and identical(member.circuit_frames, twin.circuit_frames)
         and member.ear.role == twin.ear.role
+        and member.ear.volumes == twin.ear.volumes
         and (id != listener or identical(member.ear, twin.ear))
     }
 }
@@ -143,12 +144,13 @@ fn next_mix(edit studio: Studio<u8>, listener: PersonId) -> Samples? {
       and identical(member.circuit_frames, before.circuit_frames.after_play())
       and member.ear.role == before.ear.role
       and member.ear.volumes == before.ear.volumes
+      and member.ear.follows == before.ear.follows
   }
 
   claim if (old studio).members.get(listener) is some(before) {
     ear = studio.members[listener].ear
     ear.duck_ticks_left == before.ear.next_duck_ticks(voices)
-      and result == studio.patched_ear(ear).mix(studio.patched_voices(voices))
+      and result == studio.patched_ear(studio.tuned_ear(ear)).mix(studio.patched_voices(voices))
   } else {
     result is none
   }
@@ -162,7 +164,11 @@ fn next_mix(edit studio: Studio<u8>, listener: PersonId) -> Samples? {
     spec patched = studio.patched_voices(voices)
     prove studio.patched_voices(talkback) == talkback
     prove studio.patched_voices(voices + talkback) == patched + talkback
-    proof talkback_for_others_adds_nothing(studio.patched_ear(member.ear), patched, talkback)
+    proof talkback_for_others_adds_nothing(
+      studio.patched_ear(studio.tuned_ear(member.ear)),
+      patched,
+      talkback,
+    )
   }
 
   mixes.first_where(mix => mix.session.person == listener)?.samples
@@ -182,6 +188,15 @@ proof fn same_buffers_play_alike(a: [MemberEntry], b: [MemberEntry]) {
   if a.size > 0 { same_buffers_play_alike(a[..a.size - 1], b[..b.size - 1]) }
 }
 
+proof fn same_volumes_tune_alike(a: Studio<u8>, b: Studio<u8>, ear: Ear) {
+  require identical(a.patches, b.patches)
+  require every id: PersonId {
+    a.members.get(id)?.ear.volumes == b.members.get(id)?.ear.volumes
+  }
+
+  claim identical(a.tuned_ear(ear), b.tuned_ear(ear))
+}
+
 fn tick_in_both(edit real: Studio<u8>, edit quiet: Studio<u8>, listener: PersonId) -> Bool {
   proved require sound_alike(real, quiet, listener)
   claim sound_alike(real, quiet, listener)
@@ -189,7 +204,12 @@ fn tick_in_both(edit real: Studio<u8>, edit quiet: Studio<u8>, listener: PersonI
 
   proof same_buffers_play_alike(real.members.entry_list(), quiet.members.entry_list())
   prove identical(real.due_circuit_voices(), quiet.due_circuit_voices())
-  next_mix(edit real, listener) == next_mix(edit quiet, listener)
+  are_same = next_mix(edit real, listener) == next_mix(edit quiet, listener)
+  if real.members.get(listener) is some(member) {
+    proof same_volumes_tune_alike(real, quiet, member.ear)
+  }
+
+  are_same
 }
 
 // Whatever frames arrive, and however they fall among the ticks, a listener who isn't a host that

@@ -51,6 +51,7 @@ spec fn Member.is_fresh(self) -> Bool {
     and identical(@circuit_frames, jitter.Buffer())
     and identical(@private_frames, jitter.Buffer())
     and @ear.duck_ticks_left == 0
+    and @ear.follows is none
     and (@ear.role == :broadcast or every volume in @ear.volumes { volume == 0 })
 }
 
@@ -283,6 +284,7 @@ pub fn Studio.subscribe(edit self, caller: Caller, revision: Size, volumes: Volu
     current: Int = before.subscription_revision else -1
     result == max(revision, current)
       and member.ear.volumes == (if revision > current { volumes } else { before.ear.volumes })
+      and member.ear.follows == (if revision > current { none } else { before.ear.follows })
       and member.ear.duck_ticks_left == before.ear.duck_ticks_left
       and identical(member, Member { ..before, ear: member.ear, subscription_revision: result })
   }
@@ -442,7 +444,8 @@ pub fn Studio.tick<Address: Plain>(edit self) -> List<Mix<Address>> {
     @members.get(mix.session.person) is some(member)
       and identical(mix.address, member.login.address)
       and mix.session.key == member.key
-      and mix.samples == @patched_ear(member.ear).mix(@patched_voices((old self).due_voices()))
+      and mix.samples
+        == @patched_ear(@tuned_ear(member.ear)).mix(@patched_voices((old self).due_voices()))
   }
 
   // Those same frames decide who's ducked.
@@ -451,7 +454,7 @@ pub fn Studio.tick<Address: Plain>(edit self) -> List<Mix<Address>> {
       and member.ear.duck_ticks_left == before.ear.next_duck_ticks((old self).due_voices())
   }
 
-  // Nobody goes without a mix, every buffer moves on by one tick, and nobody's volumes change.
+  // Nobody goes without a mix, every buffer moves on by one tick, and no subscription changes.
   claim every id, before in old @members {
     @members.get(id) is some(member)
       and identical(member, Member {
@@ -461,6 +464,7 @@ pub fn Studio.tick<Address: Plain>(edit self) -> List<Mix<Address>> {
         private_frames: before.private_frames.after_play(),
       })
       and member.ear.volumes == before.ear.volumes
+      and member.ear.follows == before.ear.follows
   }
 
   claim result.map(mix => mix.session.person) == (old @members).keys()
@@ -511,6 +515,10 @@ fn Studio.patched_ear(self, ear: Ear) -> Ear { ear.limited_to(@listen_circuits(e
 // A producer who listens in takes just the other person's volumes, after their patch. The ear stays
 // hers, so it doesn't hear her own voice or their talkback, and isn't ducked.
 fn Studio.tuned_ear(self, ear: Ear) -> Ear {
+  claim result.owner == ear.owner and result.role == ear.role and result.follows == ear.follows
+  claim result.duck_ticks_left == ear.duck_ticks_left
+  claim if ear.follows is none { identical(result, ear) }
+
   person = ear.follows else return ear
   followed = @members.get(person) else return ear.with_volumes([0; audio.circuit_count])
   ear.with_volumes(@patched_ear(followed.ear).volumes)
