@@ -5,6 +5,7 @@ part of studio
 pub type Probe =
   | join(name: Text, login: Login<u8>, key: SessionKey)
   | subscribe(session: Session, revision: Size, volumes: Volumes)
+  | listen_in(session: Session, revision: Size, person: PersonId)
   | talk(session: Session, number: Size, frame: Frame)
 
 type Outcome = welcomed(Session) | subscribed(Size) | queued | refused(Refusal)
@@ -17,6 +18,8 @@ fn answer(edit studio: Studio<u8>, probe: Probe, sender: u8, now: Duration) -> O
     }
     :subscribe(session, revision, volumes) =>
       :subscribed(studio.subscribe(studio.authenticate(session, sender, now), revision, volumes))
+    :listen_in(session, revision, person) =>
+      :subscribed(studio.listen_in(studio.authenticate(session, sender, now), revision, person))
     :talk(session, number, frame) => {
       studio.talk(studio.authenticate(session, sender, now), number, frame)
       :queued

@@ -33,6 +33,7 @@ pub fn run(socket: net.Socket, roster: Roster, tokens: config.Tokens) {
   claim never uses Studio.join except [Server.join]
   claim never uses Studio.talk except [Server.handle]
   claim never uses Studio.set_patch except [Server.handle]
+  claim never uses Studio.listen_in except [Server.handle]
   claim never uses Studio.tick except [Server.send_mixes]
   claim never uses Udp except [Server.send, Udp.receive, Udp.receive_now]
   claim never uses Server.send except [Server.handle, Server.send_mixes]
@@ -145,6 +146,14 @@ fn Server.handle(edit self, sender: net.Peer, datagram: [u8]) {
   claim before Studio<net.Peer>.set_patch(_, caller, person, patch) {
     wire.decode(datagram) is some(:command(session, command))
       and command == :set_patch(person, patch)
+      and caller.id == session.person
+      and Studio<net.Peer>.authenticate(_, session, sender, _) returned _
+  }
+
+  // Nobody can listen in by passing for a producer.
+  claim before Studio<net.Peer>.listen_in(_, caller, revision, person) {
+    wire.decode(datagram) is some(:command(session, command))
+      and command == :listen_in(revision, person)
       and caller.id == session.person
       and Studio<net.Peer>.authenticate(_, session, sender, _) returned _
   }

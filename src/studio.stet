@@ -300,6 +300,24 @@ pub fn Studio.subscribe(edit self, caller: Caller, revision: Size, volumes: Volu
 
 // Takes the place of a subscribe, and likewise returns the revision that's now in force.
 pub fn Studio.listen_in(edit self, caller: Caller, revision: Size, person: PersonId) -> Size {
+  claim if (old @members).get(caller.id)?.ear.role != :producer {
+    fails :not_allowed
+  } else if @roster.gives_role(person, :host) or @roster.gives_role(person, :guest) {
+    succeeds
+  } else {
+    fails :no_such_ear
+  }
+
+  claim if fails { identical(self, old self) }
+  claim @has_same_others(old self, caller.id)
+  claim if succeeds and (old @members).get(caller.id) is some(before) {
+    member = @members[caller.id]
+    current: Int = before.subscription_revision else -1
+    result == max(revision, current)
+      and member.ear.follows == (if revision > current { person } else { before.ear.follows })
+      and identical(member, Member { ..before, ear: member.ear, subscription_revision: result })
+  }
+
   if @member(caller).ear.role != :producer { fail Refusal.not_allowed }
   if not @roster.is_host_or_guest(person) { fail Refusal.no_such_ear }
 

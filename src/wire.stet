@@ -77,6 +77,14 @@ pub fn decode(datagram: [u8]) -> Request? {
       and (datagram.be32(34) is some(listen) and are_bits_of(patch.listen, listen))
   }
 
+  // The same goes for a listen in.
+  claim if result is some(:command(session, :listen_in(revision, person))) {
+    datagram.get(3) == 0x0a
+      and datagram.get(4) == session.person
+      and datagram.be64(21) == u64(revision)
+      and datagram.get(29) == person
+  }
+
   var fields = cursor.new(try datagram.strip_prefix(prefix))
   request = read_request(edit fields) catch _ { return none }
   if fields.is_at_end() { request } else { none }
