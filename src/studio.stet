@@ -1,6 +1,6 @@
 // Who has joined, what each of them may do, and what each hears. Nothing here waits or uses the
 // network.
-part patching, secrecy
+part listening, patching, secrecy
 
 import sha256
 import ./audio { Circuits, Frame, Patch, PersonId, Route, Samples, Voice }

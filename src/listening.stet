@@ -1,0 +1,96 @@
+// Proves what a producer hears when she listens in, and that nobody else's mix changes. Nothing
+// calls this.
+part of studio
+
+// She has the other person's volume for each circuit that both may listen to, and no other volume.
+pub proof fn listener_has_their_volumes(studio: Studio<u8>, ear: Ear, person: PersonId) {
+  require ear.follows == person
+
+  claim if studio.patches.get(ear.owner) is some(hers)
+      and studio.patches.get(person) is some(theirs)
+      and studio.members.get(person) is some(followed) {
+    every c in 0..32 {
+      studio.patched_ear(studio.tuned_ear(ear)).volumes[c]
+        == if hers.listen[c] and theirs.listen[c] { followed.ear.volumes[c] } else { 0 }
+    }
+  }
+}
+
+// Unless they're ducked or her patch is narrower, her mix is just what theirs would be without her
+// own frames and the private ones.
+pub proof fn listener_hears_their_mix(studio: Studio<u8>, ear: Ear, theirs: Ear, voices: [Voice]) {
+  require voices.size <= audio.max_voices
+  require ear.follows == theirs.owner and theirs.role is :host | :guest
+  require studio.members.get(theirs.owner) is some(followed) and identical(followed.ear, theirs)
+  require theirs.duck_ticks_left == 0
+  require every c in 0..32 {
+    if studio.listen_circuits(theirs.owner)[c] { studio.listen_circuits(ear.owner)[c] }
+  }
+
+  spec public =
+    voices.filter(voice => voice.speaker != ear.owner and voice.frame.route is :circuits(_))
+  claim studio.patched_ear(studio.tuned_ear(ear)).mix(voices)
+    == studio.patched_ear(studio.tuned_ear(theirs)).mix(public)
+}
+
+pub proof fn absent_person_is_silence(studio: Studio<u8>, ear: Ear, voices: [Voice]) {
+  require voices.size <= audio.max_voices
+  require ear.follows is some(person) and not studio.members.has(person)
+
+  claim every sample in studio.patched_ear(studio.tuned_ear(ear)).mix(voices) { sample == 0 }
+}
+
+fn tick_for(edit studio: Studio<u8>, listener: PersonId) -> Samples? {
+  spec voices = (old studio).due_voices()
+  claim every id: PersonId {
+    studio.members.get(id)?.ear.volumes == (old studio).members.get(id)?.ear.volumes
+  }
+
+  claim if (old studio).members.get(listener) is some(before) {
+    ear = studio.members[listener].ear
+    ear.role == before.ear.role
+      and ear.follows == before.ear.follows
+      and ear.duck_ticks_left == before.ear.next_duck_ticks(voices)
+      and result == studio.patched_ear(studio.tuned_ear(ear)).mix(studio.patched_voices(voices))
+  } else {
+    result is none
+  }
+
+  studio.tick().first_where(mix => mix.session.person == listener)?.samples
+}
+
+// In any studio, everyone else is sent the same mix whether or not the caller listens in first.
+pub fn listening_in_changes_no_other_mix(
+  take real: Studio<u8>,
+  caller: Caller,
+  revision: Size,
+  person: PersonId,
+  other: PersonId,
+) -> Bool fails nothing {
+  proved require other != caller.id
+  claim result
+
+  var untouched = copy real
+  _ = real.listen_in(caller, revision, person) catch _ {}
+  proof same_buffers_play_alike(real.members.entry_list(), untouched.members.entry_list())
+  proof same_talkback_plays_alike(real.members.entry_list(), untouched.members.entry_list())
+  prove identical(real.due_voices(), untouched.due_voices())
+  are_same = tick_for(edit real, other) == tick_for(edit untouched, other)
+  if real.members.get(other) is some(member) {
+    proof same_volumes_tune_alike(real, untouched, member.ear)
+  }
+
+  are_same
+}
+
+proof fn same_talkback_plays_alike(a: [MemberEntry], b: [MemberEntry]) {
+  require a.size == b.size
+  require every i in 0..a.size {
+    a[i].key == b[i].key and identical(a[i].value.private_frames, b[i].value.private_frames)
+  }
+
+  claim a.filter_map(entry => due_voice(entry.key, entry.value.private_frames))
+    == b.filter_map(entry => due_voice(entry.key, entry.value.private_frames))
+
+  if a.size > 0 { same_talkback_plays_alike(a[..a.size - 1], b[..b.size - 1]) }
+}
