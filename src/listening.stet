@@ -72,7 +72,6 @@ pub fn listening_in_changes_no_other_mix(
 
   var untouched = copy real
   _ = real.listen_in(caller, revision, person) catch _ {}
-  proof same_buffers_play_alike(real.members.entry_list(), untouched.members.entry_list())
   proof same_talkback_plays_alike(real.members.entry_list(), untouched.members.entry_list())
   prove identical(real.due_voices(), untouched.due_voices())
   are_same = tick_for(edit real, other) == tick_for(edit untouched, other)
