@@ -14,7 +14,7 @@ All of it ran against the built server, on real sockets.
 ### For the owner to decide
 Each of these follows the written rules, but could hurt a show. The worst is first.
 1. **A restart puts a cut guest back on air,** if the studio file gives him no `talk` list. Pat cut Gus, the server restarted, Gus joined again, and the broadcast carried him. Should cuts be saved, or a guest with no list start off air?
-2. **A device that sends 7 or more frames at once loses 40 to 56% of its sound, and isn't told.** With an audio buffer of 4,096 samples (85 ms), 156 of 298 frames were heard. Batches of up to 6 lost nothing. PROTOCOL.md asks for a frame for each 10 ms, but doesn't give this limit. Should it, or should such devices work?
+2. **A device that sends 7 to 10 frames at once loses 40 to 56% of its sound, and isn't told.** With an audio buffer of 4,096 samples (85 ms), 156 of 298 frames were heard. Batches of up to 6 lost nothing. PROTOCOL.md asks for a frame for each 10 ms, but doesn't give this limit. Should it, or should such devices work?
 3. **Listening in doesn't show how quiet a guest is under a cue.** With Gus at 400 and Sam's cue at 1,000, Ann heard 1,100, of which Gus was 100. Pat, listening in on her, heard 400. This is the open question in NOTES.md.
 4. **One frame with a far higher number silences its speaker's later frames of that kind, with no refusal.** After a frame numbered 2^40, none of frames 0 to 49 was heard. It takes a new session to recover. Should the device be told?
 5. **A cue to a host whose device has just died isn't refused,** so the producer takes it as heard. Her session counts as joined until its 5 s are up.
