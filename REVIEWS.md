@@ -1,5 +1,40 @@
 # Reviews
 
+## 2027-01-07, second review, of 5764bb8
+**One bug found.**
+
+### Bug: a set that's repeated across a restart undoes a later cut
+Circuit 0 is on air, Gus has `"talk": [2], "listen": [0, 2]`, and Pat and Sam are producers. Gus sends 100 on circuits 0 and 2. Putting him on air sets his talk to 0 and 2, and a cut sets it to 2 alone.
+
+1. Pat puts Gus on air with revision 1, and cuts him with revision 2. She's told 2.
+2. The server is killed. Pat sends a set with revision 3 to put him on air, and gets no reply.
+3. The server starts again, and Sam, Gus and the broadcast rejoin. Sam gets Gus's patch, puts him on air with revision 1, and cuts him with revision 2. The broadcast is silent.
+4. Pat's device repeats her unanswered set, and gets refusal 4. It joins again, and repeats the set with its new session.
+
+**The right answer** is that Gus stays cut. Rule 8 in NOTES.md says that no delayed or repeated datagram undoes a cut, as long as no device counts ahead of the server's replies, and none did. Pat's did just what PROTOCOL.md asks: it gave "the revision that the server last told you for that person, plus 1", and repeated the set until it was answered ("Repeats are harmless"). The cut came after her set, and after the restart, so neither of README.md's limits on patches covers it.
+
+**What the program did:** it applied the set as revision 3, and the broadcast carried all 20 of Gus's next frames. That happened in 3 runs of 3.
+
+It also happens with one producer. After steps 1 and 2 and a restart, Pat rejoined, repeated her set, and was told 0. She put Gus on air with revision 1 and cut him with 2. A delayed copy of the repeat then put him back on air. With no restart, such a copy changed nothing.
+
+It should be rare, since the old set has to arrive when the new server has reached the revision just before it.
+
+### For the owner to decide
+Each of these follows the written rules, but could hurt a show. The worst is first.
+1. **A cue to two hosts at once is lost, with no refusal.** Pat sent each of 100 frames to Ann and then to Bob. With the same number on both copies, Ann heard 100 and Bob none. With a new number on each, they each heard 52. PROTOCOL.md allows one frame for each 10 ms, but doesn't say what follows from more. Should it, or should such a cue work?
+2. **Nobody can cut a producer's stuck talkback key.** Sam's all-zero private frames held Ann's circuits at a quarter for as long as he sent them, even with his patch emptied. Ann heard Bob at 100, while Pat, listening in to find out why, heard 400.
+3. **A short network stall leaves an open microphone late on air.** After a 50 ms stall, Ann's frames played 8 ticks after they were sent, up from 3, for the rest of the run. NOTES.md says that a pause ends this, but an open microphone never pauses, so it could spoil lip sync.
+4. **Clock drift is made up all at once.** An open microphone with a fast clock lost 6 frames in a row each time that it had gained 60 ms. A slow one got 30 ms gaps. At 100 parts per million, that would be a break on air every 10 or 5 minutes.
+5. **A server stall of under 5 s can end the broadcast's session.** With 127 talkers and a 4.5 s stall, the broadcast was timed out, though it sent a keep-alive every second. It stayed joined through 3 s, and with 3 talkers through 6 s.
+
+### What else was tried
+All of it ran against the built server on loopback, so listening on every interface wasn't tried. Nothing here went wrong.
+- **A full studio.** 127 talkers on all 32 circuits, sending 1, 2, 4, 5 or 6 frames at the same moment, lost no frame on air. Nor did the last talker when the other 126 devices died together and timed out.
+- **Two at once.** 2,000 races between two producers' sets each had one winner, and both were told the same. Two devices with one token take the session from each other. A second copy of the server can't share the port.
+- **A change during a cue.** A host's device that became the broadcast got none of the waiting frames, and a host who rejoined got them all. A producer who left at once lost her last 3, as NOTES.md says.
+- **The log.** 30,000 joins with nobody reading the log cost no tick, and closing its pipe didn't stop the server.
+- **Settings.** About 45 odd ones: wrong JSON types, numbers that could wrap, repeated and escaped keys, a byte order mark, UTF-16, a link, a pipe, `TOKENS` as JSON or with stray spaces, and an IPv4-mapped address. Each worked or exited with 2.
+
 ## 2027-01-07, of 62853ae
 **No bug found.**
 
