@@ -517,14 +517,22 @@ test "a number that a cue has used is still new on air, and each plays once" {
 }
 
 // Sends one datagram at a time, and returns all that comes back, without the random session.
-fn Client.transcript(self, datagrams: [List<u8>]) -> List<List<u8>> {
+// A patch's revision is counted from `first_revision`.
+fn Client.transcript(self, datagrams: [List<u8>], first_revision: u64) -> List<List<u8>> {
   var received = List<List<u8>>()
   for datagram in datagrams {
     send(@device, datagram)
     loop {
       reply = receive(@device, 1s)
       expect not reply.is_empty()
-      received.push(reply.replace(@session, ""))
+      received.push(
+        if reply.starts_with(packet(0x85, [])) {
+          concat([reply[..5], (revision_in(reply) - first_revision).be_bytes(), reply[13..]])
+        } else {
+          reply.replace(@session, "")
+        }
+      )
+
       if is_mix(reply) { break }
     }
   }
@@ -533,12 +541,12 @@ fn Client.transcript(self, datagrams: [List<u8>]) -> List<List<u8>> {
 }
 
 // Every kind of request in turn, including some that are refused.
-fn Client.probes(self) -> List<List<u8>> {
+fn Client.probes(self, first_revision: u64) -> List<List<u8>> {
   List.filled_by(30, i => match i % 6 {
     0 => @frame(i, 1, 100)
     1 => @private_frame(i, u8(i / 6), 100)
     2 => packet(0x05, concat([@session, u64(i).be_bytes(), [200; 32]]))
-    3 => packet(0x08, concat([@session, patch_fields(u8(i / 6), 1, 0, 0)]))
+    3 => packet(0x08, concat([@session, patch_fields(u8(i / 6), first_revision + 1, 0, 0)]))
     4 => packet(0x09, concat([@session, [u8(i / 6)]]))
     else => packet(0x03, concat([[u8(i / 6)], @session[1..]]))
   })
@@ -554,9 +562,10 @@ fn sent_to_outsiders(has_talkback: Bool) -> List<List<List<u8>>> {
       if has_talkback { pat.private_frame(i, 1, 7000) } else { packet(0x03, pat.session) }
     })
 
-    var parts = clients[2..].map(outsider => outsider.sends(outsider.probes()))
+    first_revision = pat.revision_of(ann_id)
+    var parts = clients[2..].map(outsider => outsider.sends(outsider.probes(first_revision)))
     parts.push(pat.sends(talkback))
-    transcripts = tasks.map(parts, part => part.client.transcript(part.datagrams))
+    transcripts = tasks.map(parts, part => part.client.transcript(part.datagrams, first_revision))
     expect ann.converse([]).has(7000) == has_talkback
   })
 
@@ -836,8 +845,13 @@ fn Client.set_patch(self, person: u8, revision: u64, talk: u32, listen: u32) -> 
   @request(0x08, patch_fields(person, revision, talk, listen))
 }
 
+fn revision_in(reply: [u8]) -> u64 { reply.be64(5) else panic("the reply isn't a patch") }
+
+fn Client.revision_of(self, person: u8) -> u64 { revision_in(@get_patch(person)) }
+
 // Sets the patch of someone who has joined, and expects that to work.
-fn Client.repatch(self, person: u8, revision: u64, talk: u32, listen: u32) {
+fn Client.repatch(self, person: u8, talk: u32, listen: u32) {
+  revision = @revision_of(person) + 1
   expect @set_patch(person, revision, talk, listen) == patch_reply(person, revision, talk, listen)
 }
 
@@ -863,8 +877,8 @@ test "a guest is on air from the frame after he's put on, until the tick after h
         send(gus.device, gus.frame(tick, 0b101, i16(100 * (tick + 1))))
       }
 
-      if tick == 1 { pat.repatch(gus_id, 1, talk: 0b101, listen: 0b101) }
-      if tick == 7 { pat.repatch(gus_id, 2, talk: 0b100, listen: 0b101) }
+      if tick == 1 { pat.repatch(gus_id, talk: 0b101, listen: 0b101) }
+      if tick == 7 { pat.repatch(gus_id, talk: 0b100, listen: 0b101) }
     })
 
     expect heard[air_id] == "0x4 300x1 400x1 500x1 0x33"
@@ -879,7 +893,7 @@ test "a frame with no circuit left still sets the timing, and its repeat isn't h
     heard = perform(clients, tick => {
       if tick == 0 {
         send(gus.device, gus.frame(0, 0b001, 100))
-        pat.repatch(gus_id, 1, talk: 0b001, listen: 0b101)
+        pat.repatch(gus_id, talk: 0b001, listen: 0b101)
         send(gus.device, gus.frame(0, 0b001, 100))
       }
 
@@ -897,9 +911,9 @@ test "a subscribed volume counts on just the ticks when its circuit is allowed" 
     expect gus.subscribe(0, [50, 200]) == subscribed(0)
     heard = perform(clients, tick => {
       send(bob.device, bob.frame(tick, 0b011, 100))
-      if tick == 10 { pat.repatch(gus_id, 1, talk: 0b100, listen: 0b011) }
-      if tick == 20 { pat.repatch(gus_id, 2, talk: 0b100, listen: 0) }
-      if tick == 30 { pat.repatch(gus_id, 3, talk: 0b100, listen: 0b001) }
+      if tick == 10 { pat.repatch(gus_id, talk: 0b100, listen: 0b011) }
+      if tick == 20 { pat.repatch(gus_id, talk: 0b100, listen: 0) }
+      if tick == 30 { pat.repatch(gus_id, talk: 0b100, listen: 0b001) }
     })
 
     expect heard[gus_id] == "0x2 50x8 200x10 0x10 50x10"
@@ -912,12 +926,12 @@ test "empty patches don't stop private talkback, or its ducking" {
     clients = join_everyone()
     [_, ann, bob, _, pat, _] = clients else panic("six have joined")
     expect ann.subscribe(0, [100]) == subscribed(0)
-    pat.repatch(ann_id, 1, talk: 0, listen: 0)
-    pat.repatch(pat_id, 1, talk: 0, listen: 0)
+    pat.repatch(ann_id, talk: 0, listen: 0)
+    pat.repatch(pat_id, talk: 0, listen: 0)
     heard = perform(clients, tick => {
       send(bob.device, bob.frame(tick, 0b001, 400))
       if tick == 10 { send(pat.device, pat.private_frame(0, ann_id, 1000)) }
-      if tick == 20 { pat.repatch(ann_id, 2, talk: 0, listen: 0b001) }
+      if tick == 20 { pat.repatch(ann_id, talk: 0, listen: 0b001) }
     })
 
     expect heard[ann_id] == "0x12 1000x1 0x7 100x17 400x3"
@@ -925,20 +939,24 @@ test "empty patches don't stop private talkback, or its ducking" {
   })
 }
 
+fn guests_first_patch_in_hex(revision: u64) -> Text {
+  "544201 85 03 {codec.hex(revision.be_bytes())} 00000004 00000005 00".replace(" ", "")
+}
+
 test "a cut outlasts stale sets, leaving, timing out and rejoining, but not a restart" {
   with_server(file_with_patches(), () => {
-    from_file = "544201 85 03 0000000000000000 00000004 00000005 00".replace(" ", "")
     pat = join("pat")
     sam = join("sam")
-    expect codec.hex(pat.get_patch(gus_id)) == from_file
+    first = pat.revision_of(gus_id)
+    expect codec.hex(pat.get_patch(gus_id)) == guests_first_patch_in_hex(first)
 
-    on_air = patch_reply(gus_id, 1, talk: 0b001, listen: 0b101, joined: 0)
-    expect pat.set_patch(gus_id, 1, talk: 0b001, listen: 0b101) == on_air
-    expect sam.set_patch(gus_id, 1, talk: 0b010, listen: 0b101) == on_air
+    on_air = patch_reply(gus_id, first + 1, talk: 0b001, listen: 0b101, joined: 0)
+    expect pat.set_patch(gus_id, first + 1, talk: 0b001, listen: 0b101) == on_air
+    expect sam.set_patch(gus_id, first + 1, talk: 0b010, listen: 0b101) == on_air
 
-    cut = patch_reply(gus_id, 2, talk: 0, listen: 0b101, joined: 0)
-    expect sam.set_patch(gus_id, 2, talk: 0, listen: 0b101) == cut
-    for revision in [u64(1), 4, 1 << 56] {
+    cut = patch_reply(gus_id, first + 2, talk: 0, listen: 0b101, joined: 0)
+    expect sam.set_patch(gus_id, first + 2, talk: 0, listen: 0b101) == cut
+    for revision in [first + 1, first + 4, 1 << 56] {
       expect pat.set_patch(gus_id, revision, talk: 0b001, listen: 0b101) == cut
     }
 
@@ -950,7 +968,7 @@ test "a cut outlasts stale sets, leaving, timing out and rejoining, but not a re
     expect not silent.is_joined()
 
     gus = join("gus")
-    expect gus.get_patch(gus_id) == patch_reply(gus_id, 2, talk: 0, listen: 0b101)
+    expect gus.get_patch(gus_id) == patch_reply(gus_id, first + 2, talk: 0, listen: 0b101)
     air = join("air")
     ann = join_and_subscribe("ann", [100; 32])
     heard = rehearse([air.listens(), ann.listens(), gus.sends([gus.frame(0, all_32, 100)])])
@@ -958,8 +976,9 @@ test "a cut outlasts stale sets, leaving, timing out and rejoining, but not a re
 
     kill()
     start([])
-    expect pat.set_patch(gus_id, 1, talk: 0b001, listen: 0b101) == refusal(4)
-    expect codec.hex(join("pat").get_patch(gus_id)) == from_file
+    expect pat.set_patch(gus_id, first + 1, talk: 0b001, listen: 0b101) == refusal(4)
+    restored = join("pat").get_patch(gus_id)
+    expect codec.hex(restored) == guests_first_patch_in_hex(revision_in(restored))
   })
 }
 
@@ -967,41 +986,46 @@ test "only a producer sets a patch or gets another's, and only for someone who h
   with_server(file_with_patches(), () => {
     [air, ann, _, gus, pat, _] = join_everyone() else panic("six have joined")
     before = List.filled_by(6, id => pat.get_patch(u8(id)))
-    expect gus.set_patch(gus_id, 1, all_32, all_32) == refusal(5)
+    anns_revision = revision_in(before[ann_id])
+    next = revision_in(before[gus_id]) + 1
+    expect gus.set_patch(gus_id, next, all_32, all_32) == refusal(5)
     for person in [gus_id, 99] {
-      expect ann.set_patch(person, 1, all_32, all_32) == refusal(5)
+      expect ann.set_patch(person, next, all_32, all_32) == refusal(5)
       expect ann.get_patch(person) == refusal(5)
     }
 
     expect air.get_patch(air_id) == refusal(5)
     for person in [air_id, 99] {
-      expect pat.set_patch(person, 1, all_32, all_32) == refusal(7)
+      expect pat.set_patch(person, next, all_32, all_32) == refusal(7)
       expect pat.get_patch(person) == refusal(7)
     }
 
-    fields = patch_fields(gus_id, 1, all_32, all_32)
+    fields = patch_fields(gus_id, next, all_32, all_32)
     wrong_key = concat([[pat_id], gus.session[1..]])
     expect exchange(pat.device, packet(0x08, concat([wrong_key, fields]))) == refusal(4)
     expect exchange(pat.device, packet(0x09, concat([wrong_key, [99]]))) == refusal(4)
-    expect pat.set_patch(128, 1, all_32, all_32).is_empty() and pat.get_patch(128).is_empty()
+    expect pat.set_patch(128, next, all_32, all_32).is_empty() and pat.get_patch(128).is_empty()
     expect pat.request(0x08, fields[..16]).is_empty() and pat.request(0x09).is_empty()
 
     expect List.filled_by(6, id => pat.get_patch(u8(id))) == before
-    expect ann.get_patch(ann_id) == patch_reply(ann_id, 0, all_32, all_32)
+    expect ann.get_patch(ann_id) == patch_reply(ann_id, anns_revision, all_32, all_32)
   })
 }
 
 test "when two producers set one patch at once, one wins and both are told which" {
   with_server(file_with_patches(), () => {
     producers = [join("pat"), join("sam")]
+    next = producers[0].revision_of(gus_id) + 1
     replies = simulate(only: [], () => {
       sim.set_max_delay(0s)
-      tasks.map_index(2, i => producers[i].set_patch(gus_id, 1, talk: 1 << i, listen: 1 << i))
+      tasks.map_index(2, i => producers[i].set_patch(gus_id, next, talk: 1 << i, listen: 1 << i))
     })
 
     in_force = producers[0].get_patch(gus_id)
     expect replies.all(reply => reply == in_force)
-    expect [u32(0b01), 0b10].any(mask => in_force == patch_reply(gus_id, 1, mask, mask, joined: 0))
+    expect [u32(0b01), 0b10].any(
+      mask => in_force == patch_reply(gus_id, next, mask, mask, joined: 0)
+    )
   })
 }
 
@@ -1011,11 +1035,12 @@ test "a private frame, set, get or listen in keeps its session alive, even if it
   with_server(() => {
     ann = join("ann")
     pat = join("pat")
+    next = ann.revision_of(ann_id) + 1
     wait(2s)
     expect ann.is_joined()
     reply = match kind {
       0x07 => exchange(pat.device, pat.private_frame(0, person, 5))
-      0x08 => pat.set_patch(person, 1, talk: 0, listen: 0)
+      0x08 => pat.set_patch(person, next, talk: 0, listen: 0)
       0x09 => pat.get_patch(person)
       else => pat.listen_in(0, person)
     }
@@ -1068,7 +1093,7 @@ test "listening in follows a guest's patch and subscribes as they change" {
     expect pat.listen_in(0, gus_id) == subscribed(0)
     heard = perform(clients, tick => {
       send(bob.device, bob.frame(tick, 0b011, 100))
-      if tick == 10 { pat.repatch(gus_id, 1, talk: 0b101, listen: 0b011) }
+      if tick == 10 { pat.repatch(gus_id, talk: 0b101, listen: 0b011) }
       if tick == 20 { expect gus.subscribe(1, [30]) == subscribed(1) }
     })
 
@@ -1223,9 +1248,9 @@ test "listening in doesn't get a producer a circuit that her own patch forbids" 
     expect pat.listen_in(0, ann_id) == subscribed(0)
     heard = perform(clients, tick => {
       send(bob.device, bob.frame(tick, 0b011, 100))
-      if tick == 10 { sam.repatch(pat_id, 1, talk: all_32, listen: 0b001) }
-      if tick == 20 { sam.repatch(pat_id, 2, talk: all_32, listen: 0) }
-      if tick == 30 { sam.repatch(pat_id, 3, talk: all_32, listen: all_32) }
+      if tick == 10 { sam.repatch(pat_id, talk: all_32, listen: 0b001) }
+      if tick == 20 { sam.repatch(pat_id, talk: all_32, listen: 0) }
+      if tick == 30 { sam.repatch(pat_id, talk: all_32, listen: all_32) }
     })
 
     expect heard[pat_id] == "0x2 200x8 50x10 0x10 200x10"

@@ -112,11 +112,17 @@ fn Client.converse(self, first_number: Int, may_hear: fn(Int) -> Bool) -> Int {
   frames_heard.sum()
 }
 
+fn Client.revision_of(self, id: Int) -> u64 {
+  send(@socket, 0x09, concat([@session, [u8(id)]]))
+  receive(@socket, 0x85).be64(1) else panic("a patch has no revision")
+}
+
 // Leaves each person with one circuit, which three others share.
 fn Client.split_into_fours(self) {
   for id in 0..people {
     circuit: u32 = 1 << (id % 32)
-    patch = concat([[u8(id)], u64(1).be_bytes(), circuit.be_bytes(), circuit.be_bytes()])
+    revision = @revision_of(id) + 1
+    patch = concat([[u8(id)], revision.be_bytes(), circuit.be_bytes(), circuit.be_bytes()])
     send(@socket, 0x08, concat([@session, patch]))
     if receive(@socket, 0x85) != concat([patch, [1]]) { panic("a patch wasn't set") }
   }
@@ -175,8 +181,7 @@ fn main() {
   clients[0].split_into_fours()
   _ = tasks.map(clients, client => {
     // Reading up to this reply skips the mixes that were sent before the patches were set.
-    send(client.socket, 0x09, concat([client.session, [u8(client.id)]]))
-    _ = receive(client.socket, 0x85)
+    _ = client.revision_of(client.id)
     client.converse(2 * frame_count, id => id % 32 == client.id % 32)
   })
 
