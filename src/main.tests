@@ -787,10 +787,12 @@ test "a cookie and a session key from before a restart are no good after it" {
 }
 
 // Circuit 0 is on air, 1 is the crew's, and 2 is for waiting guests.
+fn file_with_waiting_guest() -> Text {
+  studio_file.replace(`"gus"`, `"gus", "talk": [2], "listen": [0, 2]`)
+}
+
 fn file_with_patches() -> Text {
-  studio_file
-    .replace(`"gus"`, `"gus", "talk": [2], "listen": [0, 2]`)
-    .replace(`"pat"`, `"pat", "talk": [1, 2]`)
+  file_with_waiting_guest().replace(`"pat"`, `"pat", "talk": [1, 2]`)
 }
 
 fn join_everyone() -> List<Client> {
@@ -979,6 +981,52 @@ test "a cut outlasts stale sets, leaving, timing out and rejoining, but not a re
     expect pat.set_patch(gus_id, first + 1, talk: 0b001, listen: 0b101) == refusal(4)
     restored = join("pat").get_patch(gus_id)
     expect codec.hex(restored) == guests_first_patch_in_hex(revision_in(restored))
+  })
+}
+
+test "a set from before a restart doesn't undo a later cut" {
+  with_server(file_with_waiting_guest(), () => {
+    earlier = join_everyone()
+    r = earlier[pat_id].revision_of(gus_id)
+    heard_earlier = perform(earlier, tick => {
+      send(earlier[gus_id].device, earlier[gus_id].frame(tick, 0b101, 100))
+      if tick == 0 { earlier[pat_id].repatch(gus_id, talk: 0b101, listen: 0b101) }
+      if tick == 10 { earlier[pat_id].repatch(gus_id, talk: 0b100, listen: 0b101) }
+    })
+
+    expect heard_earlier[air_id] == "0x3 100x7 0x30"
+    kill()
+    start([])
+
+    clients = join_everyone()
+    [_, _, _, gus, pat, sam] = clients else panic("six have joined")
+    s = sam.revision_of(gus_id)
+    expect sam.get_patch(gus_id) == patch_reply(gus_id, s, talk: 0b100, listen: 0b101)
+    cut = patch_reply(gus_id, s + 2, talk: 0b100, listen: 0b101)
+    heard = perform(clients, tick => {
+      send(gus.device, gus.frame(tick, 0b101, 100))
+      if tick == 0 { sam.repatch(gus_id, talk: 0b101, listen: 0b101) }
+      if tick == 10 { sam.repatch(gus_id, talk: 0b100, listen: 0b101) }
+      if tick == 11 {
+        expect pat.set_patch(gus_id, r + 3, talk: 0b101, listen: 0b101) == cut
+      }
+
+      if tick == 31 { pat.repatch(gus_id, talk: 0b101, listen: 0b101) }
+    })
+
+    expect heard[air_id] == "0x3 100x7 0x24 100x6"
+  })
+}
+
+test "a set from before a restart changes nothing, even if no patch was ever set" {
+  with_server(file_with_waiting_guest(), () => {
+    r = join_everyone()[pat_id].revision_of(gus_id)
+    kill()
+    start([])
+
+    [_, _, _, _, pat, _] = join_everyone() else panic("six have joined")
+    from_file = patch_reply(gus_id, pat.revision_of(gus_id), talk: 0b100, listen: 0b101)
+    expect pat.set_patch(gus_id, r + 1, talk: 0b101, listen: 0b101) == from_file
   })
 }
 
