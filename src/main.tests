@@ -6,7 +6,9 @@ import net
 import sim
 import sockets { Datagrams }
 import tasks
-import server/scenarios { checkpoint, kill, main_host, run_command, send_sigterm, start, wait }
+import server/scenarios {
+  checkpoint, kill, main_host, move_clock, run_command, send_sigterm, start, wait,
+}
 
 with scenarios
 
@@ -1027,6 +1029,41 @@ test "a set from before a restart changes nothing, even if no patch was ever set
     [_, _, _, _, pat, _] = join_everyone() else panic("six have joined")
     from_file = patch_reply(gus_id, pat.revision_of(gus_id), talk: 0b100, listen: 0b101)
     expect pat.set_patch(gus_id, r + 1, talk: 0b101, listen: 0b101) == from_file
+  })
+}
+
+type FewSets = Int where 0 <= it <= 4
+
+// One run of the server. The next begins at once, and perhaps with the date that this one began on.
+data Run { sets: FewSets, is_killed: Bool, is_clock_put_back: Bool }
+
+test "over any restarts, a set changes a patch only if it's based on the latest reply" (
+  runs: [Run; 3],
+  is_guests: Bool,
+) {
+  person = if is_guests { gus_id } else { ann_id }
+  with_server(file_with_waiting_guest(), () => {
+    var outdated = List<u64>()
+    for run in runs {
+      began_at = Clock.monotonic()
+      [_, _, _, _, pat, sam] = join_everyone() else panic("six have joined")
+      for done in 0..=run.sets {
+        if done > 0 { sam.repatch(person, talk: 0, listen: u32(done)) }
+        in_force = sam.get_patch(person)
+        for revision in outdated {
+          expect pat.set_patch(person, revision + 1, all_32, all_32) == in_force
+        }
+
+        outdated.push(revision_in(in_force))
+      }
+
+      if run.is_killed { kill() } else { send_sigterm() }
+      if run.is_clock_put_back { move_clock(began_at - Clock.monotonic()) }
+      start([])
+    }
+
+    // Each left room for a million sets a second, for a century.
+    expect outdated.all(revision => (1 << 56) - revision > 1_000_000 * 86_400 * 36_525)
   })
 }
 
