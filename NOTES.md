@@ -11,7 +11,7 @@
 5. A missing frame is silence. It holds up nobody else, and no frame is played twice, or after a later one of its own kind (circuit or private) from the same session.
 6. Nobody can speak or listen as me without my token, and only a producer can talk privately. A producer who listens in does so as herself, with her own token.
 7. Nobody is heard on a circuit that they may not talk on, or hears one that they may not listen to, whatever their device sends.
-8. While the server runs, only a producer's set changes a patch. No rejoin, and no delayed or repeated datagram, undoes a cut. That relies on a producer's device never counting a patch's revisions ahead of the server's replies.
+8. While the server runs, only a producer's set changes a patch. No rejoin, and no delayed or repeated datagram, undoes a cut, even a set from before a restart. That relies on a producer's device never counting a patch's revisions ahead of the server's replies.
 9. Only a producer can listen in.
 10. Listening in changes nobody else's mix.
 
@@ -45,5 +45,6 @@ PROTOCOL.md has the rules for clients.
 - A socket with no room holds the server up for at most 10 ms for each datagram, which is then lost.
 - Frames that are still waiting when their speaker leaves or rejoins are dropped.
 - A join is overtaken if the same person's latest join, or anyone's latest join from the same address, had a cookie that was at least as new. That holds even after their session has ended.
-- Nothing is saved. The studio file and the tokens are read at startup, and after a restart everyone joins again and has the file's patch, at revision 0.
+- Nothing is saved. The studio file and the tokens are read at startup, and after a restart everyone joins again and has the file's patch.
+- At each start, the server draws one random revision below 2^52, and every patch begins at it. The date plays no part.
 - A person with no token can't join. A token for a name that isn't in the studio file stops the server from starting.

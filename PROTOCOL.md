@@ -56,7 +56,8 @@ Each message is one UDP datagram. It begins with the bytes `T`, `B` and 1 (the v
 A person's patch is the circuits that they may talk on, and those that they may listen to. Frames and subscribes can name other circuits without being refused, but nothing is heard on those.
 
 - A producer may set or get anyone's patch, whether or not that person has joined. A host or guest may only get their own, as for an on-air light. Refusal 4 comes before 5, and 5 before 7.
-- Each patch has its own revision, which is 0 when the server starts. A set replaces both lists, but only if its revision is exactly one more than the one in force. Either way, the reply gives what's now in force.
+- Each patch has its own revision, which starts at a random number each time that the server does. A set replaces both lists, but only if its revision is exactly one more than the one in force. Either way, the reply gives what's now in force.
+- So a set that's based on a revision from before a restart changes nothing after it. The new revision may be lower or higher than the old one, and needs all 8 bytes.
 
 ## Listening in
 From the tick after a producer listens in on a host or guest, she hears what they hear, at their levels, instead of her own subscription. It follows their subscribes and their patch. Her mixes still have her session, and go to her address.
@@ -72,7 +73,7 @@ From the tick after a producer listens in on a host or guest, she hears what the
 - **Use one socket for one person.** A join ends that person's other session, and any other session at that address and port.
 - **Send something every second or so.** A session ends after 5 seconds with no request, even the broadcast's.
 - **Subscribe after each join.** A session starts with no circuits. Each subscribe replaces all of the volumes, and needs a higher revision than the last subscribe or listen in.
-- **Give a set the revision that the server last told you for that person, plus 1.** Never count ahead of the replies. Such a set changes nothing at first, but a delayed copy could arrive when its revision is the next one, and undo a cut.
+- **Give a set the revision that the server last told you for that person, plus 1.** If it hasn't told you one, get the patch first. Never count ahead of the replies. Such a set changes nothing at first, but a delayed copy could arrive when its revision is the next one, and undo a cut.
 - **Compare a set's reply with the lists that you sent.** If they differ, your set isn't in force, even if the revision is yours. So a cut that another producer has beaten needs a new set.
 - **Add 1 to the number for each frame,** with one count for both kinds of talk, and one frame of either kind for each 10 ms. It can start anywhere, but to go back takes a new session. The server times and orders each kind by itself, so a number that one kind has used is still new to the other.
 - **Keep counting through a pause,** by 1 for each 10 ms. The count may stop, but the frames after a short pause then look late. That uses up the voice's 20 ms allowance for frames that really are late or overtaken, and it only comes back when the voice's timing restarts.

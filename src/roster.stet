@@ -79,18 +79,18 @@ fn allowed_by(list: List<CircuitId>?) -> Circuits {
   circuits
 }
 
-fn Person.first_patch(self) -> Patch {
-  Patch { revision: 0, talk: allowed_by(@talk), listen: allowed_by(@listen) }
+fn Person.first_patch(self, revision: Size) -> Patch {
+  Patch { revision, talk: allowed_by(@talk), listen: allowed_by(@listen) }
 }
 
 pub spec fn Roster.gives_patch(self, id: PersonId) -> Bool {
   any person in @people { person.id == id and person.role != :broadcast }
 }
 
-pub fn Roster.first_patches(self) -> Map<PersonId, Patch> {
+pub fn Roster.first_patches(self, revision: Size) -> Map<PersonId, Patch> {
   claim every id: PersonId { result.has(id) == @gives_patch(id) }
   claim every id, patch in result {
-    patch.revision == 0 and any person in @people {
+    patch.revision == revision and any person in @people {
       person.id == id
         and patch.talk == allowed_by(person.talk)
         and patch.listen == allowed_by(person.listen)
@@ -99,7 +99,7 @@ pub fn Roster.first_patches(self) -> Map<PersonId, Patch> {
 
   var patches = Map<PersonId, Patch>()
   for person in @people {
-    if person.role != :broadcast { patches[person.id] = person.first_patch() }
+    if person.role != :broadcast { patches[person.id] = person.first_patch(revision) }
   }
 
   patches

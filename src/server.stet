@@ -1,5 +1,6 @@
 // The server's loop. One task owns all of the state. It answers datagrams until a tick is due, and
 // then sends everyone their mix.
+import clock
 import net
 import sockets { Datagrams }
 import tasks
@@ -15,6 +16,10 @@ const max_late_ticks = 5
 
 // The most datagrams to read once a tick is due, so that a flood can't put the tick off forever.
 const max_backlog = audio.max_people * max_late_ticks
+
+// Patches start at a random revision below this, so that a set from before a restart doesn't have
+// the next one. The date wouldn't do, since a machine can boot with the same one again.
+const first_revision_limit = 1 << 52
 
 type SocketFailed {}
 
@@ -43,7 +48,7 @@ pub fn run(socket: net.Socket, roster: Roster, tokens: config.Tokens) {
     cookies: cookie.Signer(),
     started_at: Clock.monotonic(),
     tokens,
-    studio: Studio(roster),
+    studio: Studio(roster, first_revision: clock.random_id(first_revision_limit)),
   }
 
   while tasks.yield_now() {

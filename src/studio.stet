@@ -114,10 +114,10 @@ pub type Studio<Address> {
     }
   }
 
-pub fn Studio.new<Address>(roster: Roster) -> Studio<Address> {
-  claim identical(result.patches, roster.first_patches())
+pub fn Studio.new<Address>(roster: Roster, first_revision: Size) -> Studio<Address> {
+  claim identical(result.patches, roster.first_patches(first_revision))
 
-  Studio { roster, patches: roster.first_patches() }
+  Studio { roster, patches: roster.first_patches(first_revision) }
 }
 
 pub spec fn Studio.member_count(self) -> Int { @members.size }

@@ -37,7 +37,13 @@ fn Burst.destination(self) -> Destination {
   if @host is some(host) { :person(host) } else { :circuits([true, false, false]) }
 }
 
-data ModelPatch { revision: Size = 0, talk: [Bool; 3] = [true; 3], listen: [Bool; 3] = [true; 3] }
+const first_revision = 7000
+
+data ModelPatch {
+  revision: Size = first_revision,
+  talk: [Bool; 3] = [true; 3],
+  listen: [Bool; 3] = [true; 3],
+}
 
 fn ModelPatch.real(self) -> Patch {
   Patch {
@@ -160,8 +166,10 @@ fn person(who: Who) -> Person { Person { id: who, name: "{who}", role: roles[who
 
 // A person's address is their id.
 type Trial {
-  studio: Studio<u8> =
-    Studio(Roster { people: List.filled_by(6, who => person(u8(who))), on_air: [0, 1] }),
+  studio: Studio<u8> = Studio(
+    Roster { people: List.filled_by(6, who => person(u8(who))), on_air: [0, 1] },
+    first_revision,
+  ),
   model: Model = Model {},
   joins: Int = 0,
 }
@@ -214,7 +222,7 @@ fn Trial.listen_in(edit self, who: Who, wearer: Who, revision: Revision = :next)
 fn Trial.set_patch(edit self, who: Who, change: Change, revision: Revision) {
   Change { person: whose, talk, listen } = change
   caller = @caller(who)
-  number = max(@model.patches[whose].revision + revision.lead, 0)
+  number = @model.patches[whose].revision + revision.lead
   patch = ModelPatch { revision: number, talk, listen }
   if roles[who] != :producer {
     expect @studio.set_patch(caller, whose, patch.real()) fails :not_allowed
@@ -329,7 +337,7 @@ test "a host hears both kinds of frame from 127 producers on one tick, in one ex
     Person { id: u8(id), name: "{id}", role: if id == 0 { :host } else { :producer } }
   })
 
-  var studio = Studio<PersonId>(Roster { people, on_air: [0] })
+  var studio = Studio<PersonId>(Roster { people, on_air: [0] }, first_revision)
   for joiner in people {
     login = Login { address: joiner.id, hello_at: 0s }
     caller = studio.authenticate(studio.join(joiner, login, key(), 0s), login.address, 0s)
