@@ -134,7 +134,10 @@ fn Client.skip_mixes(self) {
 // Sends a datagram, unless it's empty, and returns the next mix's tick and level.
 fn Client.next_mix(self, datagram: [u8] = []) -> (Int, i16) {
   if not datagram.is_empty() { send(@device, datagram) }
-  mix = receive(@device, 10s)
+  @tick_and_level(receive(@device, 10s))
+}
+
+fn Client.tick_and_level(self, mix: [u8]) -> (Int, i16) {
   expect mix.starts_with(packet(0x84, @session))
   level = i16.wrap(mix.be16(29) else panic("the mix is too short"))
   expect mix[29..] == steady(level)
@@ -859,16 +862,34 @@ fn Client.repatch(self, person: u8, talk: u32, listen: u32) {
   expect @set_patch(person, revision, talk, listen) == patch_reply(person, revision, talk, listen)
 }
 
-// Calls `after_tick` with 0 to 39, and returns what each client heard on ticks 1 to 40.
-fn perform(clients: [Client], after_tick: fn(Int)) -> List<Text> {
-  var levels = List.filled(clients.size, List<i16>())
+// The levels of a client's mixes, and every other datagram that it was sent.
+data Recording { levels: List<i16> = [], replies: List<List<u8>> = [] }
+
+// Calls `after_tick` with 0, 1 and so on, and records each client up to the tick after each call.
+fn record(clients: [Client], ticks: Int, after_tick: fn(Int)) -> List<Recording> {
+  var recordings = List.filled(clients.size, Recording {})
   start_on_next_tick(clients)
-  for tick in 0..40 {
+  for tick in 0..ticks {
     after_tick(tick)
-    for i, client in clients { levels[i].push(client.next_mix().1) }
+    for i, client in clients {
+      var datagram = receive(client.device, 10s)
+      while not is_mix(datagram) and not datagram.is_empty() {
+        recordings[i].replies.push(datagram)
+        datagram = receive(client.device, 10s)
+      }
+
+      recordings[i].levels.push(client.tick_and_level(datagram).1)
+    }
   }
 
-  levels.map(heard => runs_of(heard))
+  recordings
+}
+
+// Calls `after_tick` with 0 to 39, and returns what each client heard on ticks 1 to 40.
+fn perform(clients: [Client], after_tick: fn(Int)) -> List<Text> {
+  recordings = record(clients, 40, after_tick)
+  expect recordings.all(recording => recording.replies.is_empty())
+  recordings.map(recording => runs_of(recording.levels))
 }
 
 test "a guest is on air from the frame after he's put on, until the tick after he's cut" {
@@ -1340,5 +1361,57 @@ test "listening in doesn't get a producer a circuit that her own patch forbids" 
 
     expect heard[pat_id] == "0x2 200x8 50x10 0x10 200x10"
     expect heard[ann_id] == "0x2 200x38"
+  })
+}
+
+test "a microphone whose count begins again is refused, and is heard once it has joined afresh" {
+  with_server(file_with_waiting_guest(), () => {
+    var clients = join_everyone()
+    stuck = record(clients, 200, tick => {
+      ann = clients[ann_id]
+      frame = if tick < 100 { ann.frame(5000 + tick, 1, 7) } else { ann.frame(tick - 100, 1, 8) }
+      send(ann.device, frame)
+    })
+
+    expect runs_of(stuck[air_id].levels) == "0x2 7x100 0x98"
+    expect stuck[ann_id].replies.map(reply => codec.hex(reply)) == List.filled(100, "544201ff09")
+
+    clients[ann_id] = join("ann")
+    afresh = record(clients, 110, tick => {
+      if tick < 100 {
+        send(clients[ann_id].device, clients[ann_id].frame(tick, 1, 8))
+      }
+    })
+
+    expect runs_of(afresh[air_id].levels) == "0x2 8x100 0x8" and afresh[ann_id].replies.is_empty()
+  })
+}
+
+test "a frame is refused from 100 below the highest of its own kind" {
+  with_server(file_with_waiting_guest(), () => {
+    clients = join_everyone()
+    pat = clients[pat_id]
+
+    // Each has a frame, who hears it, and its refusal.
+    cases: List<(List<u8>, u8?, u8?)> = [
+      (pat.frame(1000, 1, 7), air_id, none),
+      (pat.frame(901, 1, 7), none, none),
+      (pat.frame(900, 1, 7), none, 9),
+      (pat.private_frame(0, ann_id, 7), ann_id, none),
+      (pat.private_frame(5000, ann_id, 7), ann_id, none),
+      (pat.frame(1001, 1, 7), air_id, none),
+      (pat.private_frame(4900, ann_id, 7), none, 9),
+      (pat.private_frame(4900, gus_id, 7), none, 6),
+    ]
+    for (frame, listener, code) in cases {
+      recordings = record(clients, 20, tick => {
+        if tick == 0 { send(pat.device, frame) }
+      })
+
+      expect recordings[pat_id].replies == [code].filter_map(given => refusal(try given))
+      for id, recording in recordings {
+        expect runs_of(recording.levels) == if listener == u8(id) { "0x2 7x1 0x17" } else { "0x20" }
+      }
+    }
   })
 }
