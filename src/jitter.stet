@@ -12,7 +12,7 @@ pub type Buffer {
   waiting: Map<Int, Frame> = Map(),
   playhead: Int? = none,  // the number that's due next, or none during a pause
   held_ticks: Size = 0,   // how many overdue ticks are to pass before the playhead moves
-  newest_received: Int = -1,
+  pub readonly newest_received: Int = -1,
   last_played: Int = -1,
 }
   claim every number, _ in @waiting {

@@ -25,6 +25,7 @@ pub table Refusal | code: u8 {
   no_such_host    | 6
   no_such_patch   | 7
   no_such_ear     | 8
+  far_behind      | 9
 }
 
 // Where a person joined from. `hello_at` is when their cookie was issued, which tells a repeated
@@ -57,6 +58,10 @@ spec fn Member.is_fresh(self) -> Bool {
 
 spec fn Member.holds(self, frame: Frame) -> Bool {
   @circuit_frames.holds(frame) or @private_frames.holds(frame)
+}
+
+spec fn Member.frames_of_kind(self, route: Route) -> jitter.Buffer {
+  if route is :private(_) { @private_frames } else { @circuit_frames }
 }
 
 // Returns the revision that's in force, unless this one is higher.
@@ -408,11 +413,16 @@ pub fn Studio.talk(edit self, caller: Caller, number: Size, frame: Frame, overdu
   claim if succeeds and frame.route is :private(_) { @members[caller.id].ear.role == :producer }
   claim if fails { identical(self, old self) }
 
-  // Anyone but the broadcast can talk on circuits, and a producer to any host who has joined.
+  // Anyone but the broadcast can talk on circuits, and a producer to any host who has joined. After
+  // that, only the session's own frames of this kind can get it refused.
   spec role = (old @members).get(caller.id)?.ear.role
-  claim succeeds == match frame.route {
-    :circuits(_) => role != :broadcast
-    :private(host) => role == :producer and (old @members).get(host)?.ear.role == :host
+  claim if role == :broadcast or (frame.route is :private(_) and role != :producer) {
+    fails :not_allowed
+  } else if frame.route is :private(host) and (old @members).get(host)?.ear.role != :host {
+    fails :no_such_host
+  } else if (old @members).get(caller.id) is some(before) {
+    earlier = before.frames_of_kind(frame.route)
+    if number <= earlier.newest_received - 100 { fails :far_behind } else { succeeds }
   }
 
   // A frame can't be passed off as someone else's, which would let its speaker hear it.

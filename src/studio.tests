@@ -37,6 +37,13 @@ fn Burst.destination(self) -> Destination {
   if @host is some(host) { :person(host) } else { :circuits([true, false, false]) }
 }
 
+// How far a device's count has jumped ahead of the clock. A smaller jump then takes it back.
+table Jump | size: Int {
+  in_step  | 0
+  near     | 100
+  far      | 5000
+}
+
 const first_revision = 7000
 
 data ModelPatch {
@@ -124,6 +131,15 @@ fn Model.receive(edit self, speaker: Who, number: Int, destination: Destination,
   })
 
   @sent.push(frame)
+}
+
+fn Model.refusal_of(self, speaker: Who, number: Int, destination: Destination) -> Refusal? {
+  earlier = @sent.filter(sent => {
+    sent.speaker == speaker and sent.destination.is_private() == destination.is_private()
+  })
+
+  if earlier.any(sent => sent.number - number >= 100) { return :far_behind }
+  none
 }
 
 fn Model.lets_through(self, sent: Sent, listener: Who, circuit: Int) -> Bool {
@@ -237,6 +253,11 @@ fn Trial.set_patch(edit self, who: Who, change: Change, revision: Revision) {
   }
 }
 
+fn Studio.try_to_talk(edit self, caller: Caller, number: Size, frame: Frame) -> Refusal? {
+  @talk(caller, number, frame) catch refusal { return refusal }
+  none
+}
+
 fn Trial.talk(edit self, speaker: Who, number: Size, destination: Destination, samples: Samples) {
   caller = @caller(speaker)
   frame = Frame { route: destination.route(), samples }
@@ -245,13 +266,16 @@ fn Trial.talk(edit self, speaker: Who, number: Size, destination: Destination, s
   } else if destination is :person(host) and roles[host] != :host {
     expect @studio.talk(caller, number, frame) fails :no_such_host
   } else {
-    @studio.talk(caller, number, frame)
+    expect @studio.try_to_talk(caller, number, frame)
+      == @model.refusal_of(speaker, number, destination)
+
+    // The model takes a refused frame too, so mixes differ if a refusal ever costs any sound.
     @model.receive(speaker, number, destination, samples)
   }
 }
 
-fn Trial.send_burst(edit self, burst: Burst, seed: Int) {
-  for number in burst.numbers(@model.now) {
+fn Trial.send_burst(edit self, burst: Burst, seed: Int, jump: Jump = :in_step) {
+  for number in burst.numbers(@model.now + jump.size) {
     @talk(burst.speaker, number, burst.destination(), noise(1000 * seed + number))
   }
 }
@@ -303,6 +327,32 @@ test "every mix matches the model's" (first_percents: [[Volume; 3]; 6], steps: L
   }
 
   for _ in 0..9 { trial.tick() }
+}
+
+type Traffic = burst(Burst, Jump) | ticks(FewTicks) | rejoin(Producer)
+
+test "however counts jump, refusals and mixes match the model's" (traffic: List<Traffic>) {
+  var trial = Trial {}
+  for who in 0..6 { trial.join(u8(who)) }
+  for seed, event in traffic {
+    match event {
+      :burst(burst, jump) => trial.send_burst(burst, seed, jump)
+      :ticks(ticks) => for _ in 0..ticks { trial.tick() }
+      :rejoin(who) => trial.join(who)
+    }
+  }
+
+  for _ in 0..9 { trial.tick() }
+}
+
+test "whatever one frame came before it, a frame's refusal and sound match the model's" {
+  var trial = Trial {}
+  for who in 0..6 { trial.join(u8(who)) }
+  destinations: List<Destination> = [:circuits([true; 3]), :person(1), :person(2)]
+  trial.talk(4, 5000, destinations[each(0..2)], noise(0))
+  for _ in 0..each(0, 2, 3) { trial.tick() }
+  trial.talk(u8(each(4, 5)), 5000 - each(0, 2, 99, 100, 5000), destinations[each(0..3)], noise(1))
+  for _ in 0..3 { trial.tick() }
 }
 
 test "whenever a guest is cut or put on air while a frame waits, mixes match the model's" {
