@@ -14,6 +14,7 @@
 8. While the server runs, only a producer's set changes a patch. No rejoin, and no delayed or repeated datagram, undoes a cut, even a set from before a restart. That relies on a producer's device never counting a patch's revisions ahead of the server's replies.
 9. Only a producer can listen in.
 10. Listening in changes nobody else's mix.
+11. My private frames never change a reply to anyone else, or to anything of mine but my private frames.
 
 ## Other rules
 PROTOCOL.md has the rules for clients.
@@ -23,18 +24,19 @@ PROTOCOL.md has the rules for clients.
 - A `talk` or `listen` list stops the server from starting if it has a circuit out of range, is on a broadcast, or is `null`.
 - A producer may set or get anyone's patch, whether or not they've joined. A host or guest may only get their own.
 - A frame counts on a circuit only if its speaker may talk there both when the server takes it in and on the tick that it plays. So a waiting frame still plays if a cut is lifted before its tick.
-- A frame with no circuit left is silence, and isn't refused. Patches never change a frame's timing, or whether it's a repeat.
+- A frame with no circuit left is silence, and isn't refused for that. Patches never change a frame's timing, or whether it's a repeat or is refused.
 - A circuit that a listener may not listen to counts as volume 0 on that tick. Their subscription is kept, so the volume returns once the circuit is allowed.
 - Patches don't restrict private talkback, or change ducking.
 - A producer who listens in on a host or guest has that person's volumes on each tick, in place of her own, for the circuits that both of them may listen to. Both of their voices are left out. She hears no private talkback, and is never ducked.
 - She hears silence while that person has no session. Only her own later subscribe or listen in, or the end of her session, stops her following them. They aren't told.
-- Any request with a good session keeps it alive, even if it's then refused. That includes a private frame, a set, a get and a listen in. So "no private frames" in rule 2 means a producer who stays joined, as by keep-alives.
+- Any request with a good session keeps it alive, even if it's then refused. That includes a frame of either kind, a set, a get and a listen in. So rules 2 and 11 compare with a producer who sends no private frames but stays joined, as by keep-alives.
 - The network is trusted. There's no encryption and no defence against a flood, and a short token gets only a warning.
 - A person has one id and one session. Someone who uses two ids counts as two people.
 - The rules of timing, repeats and order apply to a producer's circuit frames and private frames separately, and each kind plays just as it would without the other. Their private frames share one timing, whichever host they're for.
 - So a host may hear one producer's two kinds out of order, or both on one tick. The private frame is then heard in full and the circuit frame is ducked, in the same sum.
 - A voice is first heard on the third tick after it arrives, which is 20 to 30 ms, so that later frames can be late or out of order. If it arrives while the server is late, the wait counts from when its newest frame is read.
 - A frame that misses its tick is dropped, unless it's the speaker's newest. Then their timing starts again from it, as it does if the newest is 8 or more frames ahead of the one that's due by the clock.
+- A count that goes back by less than 100 isn't refused, so its speaker is unheard for up to a second while it catches up.
 - A voice gets its allowance for late frames back only when its timing restarts.
 - After a network stall or skipped ticks, a voice can stay up to 80 ms behind until its speaker stops sending for a moment.
 - A sum is rounded to the nearest sample, and halves go up.

@@ -8,6 +8,9 @@ const delay = 2
 // The most frames that can wait for ticks to come, which limits how far behind a voice can fall.
 const window = 8
 
+// A frame that's this far below the newest is a second late, or else its speaker's count is wrong.
+const far_behind = 100
+
 pub type Buffer {
   waiting: Map<Int, Frame> = Map(),
   playhead: Int? = none,  // the number that's due next, or none during a pause
@@ -27,6 +30,8 @@ pub fn Buffer.new() -> Buffer { Buffer {} }
 fn Buffer.is_on_schedule(self, number: Size, overdue_ticks: Size) -> Bool {
   @playhead is some(due) and due <= number < due + overdue_ticks + window
 }
+
+pub fn Buffer.is_far_behind(self, number: Size) -> Bool { @newest_received - number >= far_behind }
 
 spec fn Buffer.is_new(self, number: Int) -> Bool {
   number > @last_played and not @waiting.has(number)

@@ -1415,3 +1415,16 @@ test "a frame is refused from 100 below the highest of its own kind" {
     }
   })
 }
+
+test "a frame that's refused for its number keeps its session alive" {
+  with_server(() => {
+    [_, _, _, _, pat, _] = join_everyone() else panic("six have joined")
+    send(pat.device, pat.frame(1 << 56, 1, 7))
+    for _ in 0..3 {
+      wait(3s)
+      pat.skip_mixes()
+      expect exchange(new_device(), pat.frame(0, 1, 7)) == refusal(4)
+      expect exchange(pat.device, pat.frame(0, 1, 7)) == refusal(9)
+    }
+  })
+}

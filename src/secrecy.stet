@@ -1,14 +1,13 @@
-// Proves that private talkback changes no reply, and nobody else's mixes over any number of ticks.
-// Nothing calls this.
+// Proves that private talkback changes no reply except to its sender's private frames, and nobody
+// else's mixes over any number of ticks. Nothing calls this.
 part of studio
 
 pub type Probe =
   | join(name: Text, login: Login<u8>, key: SessionKey)
   | subscribe(session: Session, revision: Size, volumes: Volumes)
   | listen_in(session: Session, revision: Size, person: PersonId)
-  | talk(session: Session, number: Size, frame: Frame)
 
-type Outcome = welcomed(Session) | subscribed(Size) | queued | refused(Refusal)
+type Outcome = welcomed(Session) | subscribed(Size) | refused(Refusal)
 
 fn answer(edit studio: Studio<u8>, probe: Probe, sender: u8, now: Duration) -> Outcome {
   match probe {
@@ -20,10 +19,6 @@ fn answer(edit studio: Studio<u8>, probe: Probe, sender: u8, now: Duration) -> O
       :subscribed(studio.subscribe(studio.authenticate(session, sender, now), revision, volumes))
     :listen_in(session, revision, person) =>
       :subscribed(studio.listen_in(studio.authenticate(session, sender, now), revision, person))
-    :talk(session, number, frame) => {
-      studio.talk(studio.authenticate(session, sender, now), number, frame)
-      :queued
-    }
   }
 }
 
@@ -80,6 +75,49 @@ pub fn patches_keep_frames_secret(
   before = patch_outcome(studio, caller, person, patch)
   studio.talk(speaker, number, secret_frame) catch _ {}
   patch_outcome(studio, caller, person, patch) == before
+}
+
+fn talk_refusal(
+  take studio: Studio<u8>,
+  session: Session,
+  number: Size,
+  frame: Frame,
+  sender: u8,
+  now: Duration,
+) -> Refusal? {
+  studio.talk(studio.authenticate(session, sender, now), number, frame) catch refusal {
+    return refusal
+  }
+
+  none
+}
+
+fn is_allowed(refusal: Refusal?) -> Bool { refusal is none | some(:far_behind) }
+
+// The same goes for another frame, unless it's of the same kind and from the same speaker. Even
+// then, all that can change is whether it's refused for its number.
+pub fn refusals_keep_frames_secret(
+  edit studio: Studio<u8>,
+  speaker: Caller,
+  secret_number: Size,
+  secret_frame: Frame,
+  session: Session,
+  number: Size,
+  frame: Frame,
+  sender: u8,
+  now: Duration,
+) -> Bool fails nothing {
+  claim result
+
+  before = talk_refusal(studio, session, number, frame, sender, now)
+  studio.talk(speaker, secret_number, secret_frame) catch _ {}
+  after = talk_refusal(studio, session, number, frame, sender, now)
+  is_same_kind = (frame.route is :private(_)) == (secret_frame.route is :private(_))
+  if is_same_kind and session.person == speaker.id and is_allowed(before) {
+    is_allowed(after)
+  } else {
+    after == before
+  }
 }
 
 pub type Event = talk(speaker: Caller, number: Size, frame: Frame, overdue_ticks: Size) | tick

@@ -60,7 +60,7 @@ spec fn Member.holds(self, frame: Frame) -> Bool {
   @circuit_frames.holds(frame) or @private_frames.holds(frame)
 }
 
-spec fn Member.frames_of_kind(self, route: Route) -> jitter.Buffer {
+fn Member.frames_of_kind(self, route: Route) -> read jitter.Buffer {
   if route is :private(_) { @private_frames } else { @circuit_frames }
 }
 
@@ -151,7 +151,7 @@ pub fn Studio.join<Address: Equal + Plain>(
 
   spec is_repeat = (old self).is_joined_by(person.id, login)
   claim succeeds == (is_repeat or (old self).is_newest(person.id, login))
-  claim if fails { identical(self, old self) }
+  claim if fails { fails :bad_cookie and identical(self, old self) }
   claim if succeeds {
     result.person == person.id
       and @members.get(person.id) is some(member)
@@ -282,7 +282,7 @@ fn Studio.member<Address>(self, caller: Caller) -> edit Member<Address> {
 // overtaken this one. Returns the revision that's now in force.
 pub fn Studio.subscribe(edit self, caller: Caller, revision: Size, volumes: Volumes) -> Size {
   claim succeeds == ((old @members).get(caller.id)?.ear.role != :broadcast)
-  claim if fails { identical(self, old self) }
+  claim if fails { fails :not_allowed and identical(self, old self) }
   claim @has_same_others(old self, caller.id)
   claim if succeeds and (old @members).get(caller.id) is some(before) {
     member = @members[caller.id]
@@ -409,6 +409,7 @@ table may_talk(role: Role, route: Route) -> Bool {
 }
 
 // Queues a frame. A private one that can't be delivered is refused, so that the producer knows.
+// So is a frame that's far behind, since a device whose count has gone back has to join again.
 pub fn Studio.talk(edit self, caller: Caller, number: Size, frame: Frame, overdue_ticks: Size = 0) {
   claim if succeeds and frame.route is :private(_) { @members[caller.id].ear.role == :producer }
   claim if fails { identical(self, old self) }
@@ -453,6 +454,8 @@ pub fn Studio.talk(edit self, caller: Caller, number: Size, frame: Frame, overdu
   if frame.route is :private(host) and @members.get(host)?.ear.role != :host {
     fail Refusal.no_such_host
   }
+
+  if @member(caller).frames_of_kind(frame.route).is_far_behind(number) { fail Refusal.far_behind }
 
   match frame.route {
     :circuits(_) => {
