@@ -1428,3 +1428,47 @@ test "a frame that's refused for its number keeps its session alive" {
     }
   })
 }
+
+// The levels 1, 2 and so on.
+fn rising(count: Size) -> List<i16> { List.filled_by(count, i => i16(i + 1)) }
+
+test "a cue that's sent to two hosts reaches the first, and is refused for the second" {
+  with_server(file_with_waiting_guest(), () => {
+    clients = join_everyone()
+    [_, _, bob, gus, pat, _] = clients else panic("six have joined")
+    expect bob.subscribe(0, [0, 0, 100]) == subscribed(0)
+    recordings = record(clients, 110, tick => {
+      send(gus.device, gus.frame(tick, 0b100, 400))  // This shows whether Bob is ducked.
+      if tick < 100 {
+        for host in [ann_id, ann_id, bob_id] {
+          send(pat.device, pat.private_frame(tick, host, i16(tick + 1)))
+        }
+      }
+
+      // Frame 99 has just played.
+      if tick == 102 { send(pat.device, pat.private_frame(99, bob_id, 100)) }
+    })
+
+    expect recordings[ann_id].levels == [0, 0] + rising(100) + [0; 8]
+    expect runs_of(recordings[bob_id].levels) == "0x2 400x108"
+    refusals = recordings[pat_id].replies.map(reply => codec.hex(reply))
+    expect refusals == List.filled(100, "544201ff0a")
+  })
+}
+
+test "two producers who swap hosts are both heard whole, and aren't refused" {
+  with_server(file_with_waiting_guest(), () => {
+    clients = join_everyone()
+    [_, _, _, _, pat, sam] = clients else panic("six have joined")
+    recordings = record(clients, 30, tick => {
+      if tick >= 20 { return }
+      (pats_host, sams_host) = if tick < 10 { (ann_id, bob_id) } else { (bob_id, ann_id) }
+      send(pat.device, pat.private_frame(tick, pats_host, 10))
+      send(sam.device, sam.private_frame(tick, sams_host, 200))
+    })
+
+    expect runs_of(recordings[ann_id].levels) == "0x2 10x10 200x10 0x8"
+    expect runs_of(recordings[bob_id].levels) == "0x2 200x10 10x10 0x8"
+    expect recordings.all(recording => recording.replies.is_empty())
+  })
+}
