@@ -12,7 +12,7 @@ const window = 8
 const far_behind = 100
 
 pub type Buffer {
-  waiting: Map<Int, Frame> = Map(),
+  pub readonly waiting: Map<Int, Frame> = Map(),
   playhead: Int? = none,  // the number that's due next, or none during a pause
   held_ticks: Size = 0,   // how many overdue ticks are to pass before the playhead moves
   pub readonly newest_received: Int = -1,
@@ -40,6 +40,10 @@ spec fn Buffer.is_new(self, number: Int) -> Bool {
 // Its tick hasn't been played, and is less than 8 ticks away by the clock.
 spec fn Buffer.is_in_time(self, number: Int, overdue_ticks: Int) -> Bool {
   @playhead is some(due) and 0 <= number - due < 8 + overdue_ticks
+}
+
+pub spec fn Buffer.is_late(self, number: Int, overdue_ticks: Int) -> Bool {
+  number <= @last_played or (number <= @newest_received and not @is_in_time(number, overdue_ticks))
 }
 
 // The frame that's waiting to play after this many ticks.

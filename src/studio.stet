@@ -26,6 +26,7 @@ pub table Refusal | code: u8 {
   no_such_patch   | 7
   no_such_ear     | 8
   far_behind      | 9
+  for_other_host  | 10
 }
 
 // Where a person joined from. `hello_at` is when their cookie was issued, which tells a repeated
@@ -423,7 +424,21 @@ pub fn Studio.talk(edit self, caller: Caller, number: Size, frame: Frame, overdu
     fails :no_such_host
   } else if (old @members).get(caller.id) is some(before) {
     earlier = before.frames_of_kind(frame.route)
-    if number <= earlier.newest_received - 100 { fails :far_behind } else { succeeds }
+    if number <= earlier.newest_received - 100 {
+      fails :far_behind
+    } else if frame.route is :private(wanted)
+        and earlier.waiting.get(number)?.route is some(:private(other))
+        and other != wanted {
+      fails :for_other_host
+    } else {
+      succeeds
+    }
+  }
+
+  // Unless a cue is late, either its host has a frame with that number waiting, or it's refused.
+  claim if succeeds and frame.route is :private(_) {
+    (old @members)[caller.id].private_frames.is_late(number, overdue_ticks)
+      or @members[caller.id].private_frames.waiting.get(number)?.route == frame.route
   }
 
   // A frame can't be passed off as someone else's, which would let its speaker hear it.

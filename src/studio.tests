@@ -139,7 +139,12 @@ fn Model.refusal_of(self, speaker: Who, number: Int, destination: Destination) -
   })
 
   if earlier.any(sent => sent.number - number >= 100) { return :far_behind }
-  none
+  waiting = try earlier.first_where(sent => sent.number == number and sent.due >= @now)
+  if destination.is_private() and waiting.destination != destination {
+    :for_other_host
+  } else {
+    none
+  }
 }
 
 fn Model.lets_through(self, sent: Sent, listener: Who, circuit: Int) -> Bool {
