@@ -52,12 +52,13 @@ Each message is one UDP datagram. It begins with the bytes `T`, `B` and 1 (the v
 | 7 | That person is a broadcast, or isn't in the studio file, so they have no patch |
 | 8 | That person isn't a host or guest in the studio file, so nobody can listen in on them |
 | 9 | The frame's number is 100 or more below the highest of its kind that the server has taken from this session, so nobody heard it. If this keeps happening, join again |
+| 10 | This session has a private frame with the same number waiting to play for a different host, so nobody heard this one |
 
 ## Frames
 Circuit frames and private frames are two kinds, and a session's frames of one kind never affect the other.
 
-- Refusal 4 comes before 5, 5 before 6, and 6 before 9.
-- A frame that gets 9 keeps its session alive, and changes nothing else. Other late or repeated frames get no reply.
+- Refusal 4 comes before 5, 5 before 6, and 6 before 9 and 10.
+- A frame that gets 9 or 10 keeps its session alive, and changes nothing else. Other late or repeated frames get no reply.
 
 ## Patches
 A person's patch is the circuits that they may talk on, and those that they may listen to. Frames and subscribes can name other circuits without being refused, but nothing is heard on those.
@@ -84,5 +85,6 @@ From the tick after a producer listens in on a host or guest, she hears what the
 - **Compare a set's reply with the lists that you sent.** If they differ, your set isn't in force, even if the revision is yours. So a cut that another producer has beaten needs a new set.
 - **Add 1 to the number for each frame,** with one count for both kinds of talk, and one frame of either kind for each 10 ms. It can start anywhere, but to go back takes a new session. The server times and orders each kind by itself, so a number that one kind has used is still new to the other.
 - **If you keep getting refusal 9, join again,** starting from a new hello, since a repeat of your last join gets the same session. Either your count has gone back, or a stray frame had a far higher number, and nobody hears you. A few of them may only be frames that the network held up.
+- **Talk privately to one host at a time.** If you send one frame to two hosts with the same number, only the first to arrive is heard. The other gets refusal 10, unless the first has already played. With a new number on each copy, each host hears about half of the frames and nothing is refused, since that looks like quick switching.
 - **Keep counting through a pause,** by 1 for each 10 ms. The count may stop, but the frames after a short pause then look late. That uses up the voice's 20 ms allowance for frames that really are late or overtaken, and it only comes back when the voice's timing restarts.
 - **Play mixes in the order of their ticks,** and ignore any that have another session. One is sent on every tick, even if it's silent.

@@ -1416,7 +1416,7 @@ test "a frame is refused from 100 below the highest of its own kind" {
   })
 }
 
-test "a frame that's refused for its number keeps its session alive" {
+test "a frame that's far behind keeps its session alive" {
   with_server(() => {
     [_, _, _, _, pat, _] = join_everyone() else panic("six have joined")
     send(pat.device, pat.frame(1 << 56, 1, 7))
@@ -1453,6 +1453,24 @@ test "a cue that's sent to two hosts reaches the first, and is refused for the s
     expect runs_of(recordings[bob_id].levels) == "0x2 400x108"
     refusals = recordings[pat_id].replies.map(reply => codec.hex(reply))
     expect refusals == List.filled(100, "544201ff0a")
+  })
+}
+
+test "a cue for a second host is refused after 4 and 6, and keeps its session alive" {
+  with_server(() => {
+    clients = join_everyone()
+    pat = clients[pat_id]
+    start_on_next_tick(clients)
+    _ = pat.next_mix(pat.private_frame(0, ann_id, 7))
+    expect exchange(new_device(), pat.private_frame(0, bob_id, 7)) == refusal(4)
+    expect exchange(pat.device, pat.private_frame(0, gus_id, 7)) == refusal(6)
+    _ = pat.next_mix()
+    pat.skip_mixes()
+    expect exchange(pat.device, pat.private_frame(0, bob_id, 7)) == refusal(10)
+
+    var mix_count = 0
+    while is_mix(receive(pat.device, 1s)) { mix_count += 1 }
+    expect mix_count == 500
   })
 }
 

@@ -92,7 +92,7 @@ fn talk_refusal(
   none
 }
 
-fn is_allowed(refusal: Refusal?) -> Bool { refusal is none | some(:far_behind) }
+fn is_allowed(refusal: Refusal?) -> Bool { refusal is none | some(:far_behind | :for_other_host) }
 
 // The same goes for another frame, unless it's of the same kind and from the same speaker. Even
 // then, all that can change is whether it's refused for its number.

@@ -65,6 +65,14 @@ fn Member.frames_of_kind(self, route: Route) -> read jitter.Buffer {
   if route is :private(_) { @private_frames } else { @circuit_frames }
 }
 
+// These frames would be dropped as late or repeated, but their sender needs to know.
+fn Member.refusal_of(self, number: Size, route: Route) -> Refusal? {
+  earlier = @frames_of_kind(route)
+  if earlier.is_far_behind(number) { return :far_behind }
+  rival = try earlier.waiting.get(number)
+  if route is :private(_) and rival.route != route { :for_other_host } else { none }
+}
+
 // Returns the revision that's in force, unless this one is higher.
 fn Member.overtaking_revision(self, revision: Size) -> Size? {
   current = try @subscription_revision
@@ -470,7 +478,7 @@ pub fn Studio.talk(edit self, caller: Caller, number: Size, frame: Frame, overdu
     fail Refusal.no_such_host
   }
 
-  if @member(caller).frames_of_kind(frame.route).is_far_behind(number) { fail Refusal.far_behind }
+  if @member(caller).refusal_of(number, frame.route) is some(refusal) { fail refusal }
 
   match frame.route {
     :circuits(_) => {

@@ -435,7 +435,12 @@ fn mixes_for(
     if is_sent(burst) {
       for number in burst.numbers(now) {
         frame = Frame { route: burst.destination().route(), samples: noise(1000 * index + number) }
-        trial.studio.talk(trial.caller(burst.speaker), number, frame, arrival.overdue_ticks)
+        trial.studio.talk(
+          trial.caller(burst.speaker),
+          number,
+          frame,
+          arrival.overdue_ticks,
+        ) catch :for_other_host {}
       }
     }
 
