@@ -84,6 +84,7 @@ From the tick after a producer listens in on a host or guest, she hears what the
 - **Give a set the revision that the server last told you for that person, plus 1.** If it hasn't told you one, get the patch first. Never count ahead of the replies. Such a set changes nothing at first, but a delayed copy could arrive when its revision is the next one, and undo a cut.
 - **Compare a set's reply with the lists that you sent.** If they differ, your set isn't in force, even if the revision is yours. So a cut that another producer has beaten needs a new set.
 - **Add 1 to the number for each frame,** with one count for both kinds of talk, and one frame of either kind for each 10 ms. It can start anywhere, but to go back takes a new session. The server times and orders each kind by itself, so a number that one kind has used is still new to the other.
+- **Send at most 4 frames at once,** which is an audio buffer of 40 ms. Batches of 4 lose nothing when the network's delay varies by 20 ms, but batches of 5 or 6 can. Larger ones lose sound on any network: of 8 frames every 80 ms, half are heard. Frames that are lost this way get no refusal.
 - **If you keep getting refusal 9, join again,** starting from a new hello, since a repeat of your last join gets the same session. Either your count has gone back, or a stray frame had a far higher number, and nobody hears you. A few of them may only be frames that the network held up.
 - **Talk privately to one host at a time.** If you send one frame to two hosts with the same number, only the first to arrive is heard. The other gets refusal 10, unless the first has already played. With a new number on each copy, each host hears about half of the frames and nothing is refused, since that looks like quick switching.
 - **Keep counting through a pause,** by 1 for each 10 ms. The count may stop, but the frames after a short pause then look late. That uses up the voice's 20 ms allowance for frames that really are late or overtaken, and it only comes back when the voice's timing restarts.

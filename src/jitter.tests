@@ -45,6 +45,37 @@ test "a long burst is skipped through, so that the voice doesn't fall behind" {
   expect played("0 1 2 3 4 5 6 . . . .") == "4 5 6 -"
 }
 
+type Lateness = Int where 0 <= it <= 2
+
+// Returns the numbers that play when a device sends batches, each of which is some ticks late.
+fn heard_from_batches(batch_size: Size, latenesses: [Lateness]) -> List<Int> {
+  var arrivals: List<Text> = List.filled(batch_size * latenesses.size + window, "")
+  for batch, lateness in latenesses {
+    first = batch * batch_size
+    for number in first..first + batch_size { arrivals[first + lateness].add("{number} ") }
+  }
+
+  played(arrivals.join(". ")).words().filter_map(word => word.to_int())
+}
+
+test "batches of up to four lose nothing when their delay varies by 20 ms" (
+  latenesses: [Lateness; 12],
+) {
+  for size in 1..=4 {
+    expect heard_from_batches(size, latenesses) == List.filled_by(12 * size, number => number)
+  }
+}
+
+test "batches of five or six lose frames when their delay varies, and larger ones always do" {
+  for size in 5..=6 {
+    expect heard_from_batches(size, [0, 0, 0]).size == 3 * size
+    expect heard_from_batches(size, [2, 0, 0]).size < 3 * size
+  }
+
+  expect heard_from_batches(7, [0; 15]).size < 105
+  expect heard_from_batches(8, [0; 15]).size == 60
+}
+
 test "frames that wait for overdue ticks don't count toward a long burst" {
   (count, first_played) = each((12, 0), (13, 10))
   var buffer = Buffer()

@@ -1490,3 +1490,20 @@ test "two producers who swap hosts are both heard whole, and aren't refused" {
     expect recordings.all(recording => recording.replies.is_empty())
   })
 }
+
+test "a device that sends four frames at once is heard whole, even if its first four are late" {
+  lateness = each(0, 2)
+  with_server(file_with_waiting_guest(), () => {
+    clients = join_everyone()
+    ann = clients[ann_id]
+    recordings = record(clients, lateness + 123, tick => {
+      for number in 0..120 {
+        arrives_after = if number < 4 { lateness } else { number / 4 * 4 }
+        if tick == arrives_after { send(ann.device, ann.frame(number, 1, i16(number + 1))) }
+      }
+    })
+
+    expect recordings[air_id].levels == List.filled(lateness + 2, i16(0)) + rising(120) + [0]
+    expect recordings[ann_id].replies.is_empty()
+  })
+}
