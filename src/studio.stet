@@ -580,6 +580,10 @@ fn Studio.tuned_ear(self, ear: Ear) -> Ear {
 
 // A frame was limited when it arrived, but its speaker may have been cut while it waited.
 fn Studio.patched_voice(self, voice: Voice) -> Voice {
+  // Under another name, a frame would be heard by its own speaker.
+  claim result.speaker == voice.speaker
+  claim result.frame.samples == voice.frame.samples
+
   Voice { ..voice, frame: voice.frame.limited_to(@talk_circuits(voice.speaker)) }
 }
 
