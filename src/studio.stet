@@ -61,13 +61,9 @@ spec fn Member.holds(self, frame: Frame) -> Bool {
   @circuit_frames.holds(frame) or @private_frames.holds(frame)
 }
 
-fn Member.frames_of_kind(self, route: Route) -> read jitter.Buffer {
-  if route is :private(_) { @private_frames } else { @circuit_frames }
-}
-
 // These frames would be dropped as late or repeated, but their sender needs to know.
 fn Member.refusal_of(self, number: Size, route: Route) -> Refusal? {
-  earlier = @frames_of_kind(route)
+  earlier = if route is :private(_) { @private_frames } else { @circuit_frames }
   if earlier.is_far_behind(number) { return :far_behind }
   rival = try earlier.waiting.get(number)
   if route is :private(_) and rival.route != route { :for_other_host } else { none }
@@ -431,7 +427,7 @@ pub fn Studio.talk(edit self, caller: Caller, number: Size, frame: Frame, overdu
   } else if frame.route is :private(host) and (old @members).get(host)?.ear.role != :host {
     fails :no_such_host
   } else if (old @members).get(caller.id) is some(before) {
-    earlier = before.frames_of_kind(frame.route)
+    earlier = if frame.route is :private(_) { before.private_frames } else { before.circuit_frames }
     if number <= earlier.newest_received - 100 {
       fails :far_behind
     } else if frame.route is :private(wanted)
