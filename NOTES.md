@@ -1,8 +1,5 @@
 # Notes
 
-## Open questions for the owner
-- **Should listening in be an exception to rules 1, 2 or 7?** The ticket says that a producer "hears what that person hears", but it doesn't lift those rules, so they win where they clash with it. She doesn't hear her own voice (1), a host's private talkback or the ducking that would give it away (2), or a circuit that her own patch forbids (7). So she can't judge how loud she or a cue is in that ear, or how quiet a guest is under a cue.
-
 ## Rules that must always hold
 1. I never hear my own voice, however my circuits overlap, and however many frames play on one tick.
 2. Private talkback is heard only by the host it's meant for. The broadcast, and the mix of anyone whom no private frame addresses, is tick for tick what it would have been with no private frames.
@@ -13,7 +10,7 @@
 7. Nobody is heard on a circuit that they may not talk on, or hears one that they may not listen to, whatever their device sends.
 8. While the server runs, only a producer's set changes a patch. No rejoin, and no delayed or repeated datagram, undoes a cut, even a set from before a restart. That relies on a producer's device never counting a patch's revisions ahead of the server's replies.
 9. Only a producer can listen in.
-10. Listening in changes nobody else's mix.
+10. Listening in changes nobody else's mix, and is no exception to rules 1, 2 or 7.
 11. My private frames never change a reply to anyone else, or to anything of mine but my private frames.
 
 ## Other rules
