@@ -55,7 +55,7 @@ Each message is one UDP datagram. It begins with the bytes `T`, `B` and 1 (the v
 | 10 | This session has a private frame with the same number waiting to play for a different host, so nobody heard this one |
 
 ## Frames
-Circuit frames and private frames are two kinds, and a session's frames of one kind never affect the other.
+Circuit frames and private frames are two kinds. Only a session's own frames of the same kind decide whether a frame gets refusal 9 or 10.
 
 - Refusal 4 comes before 5, 5 before 6, and 6 before 9 and 10.
 - A frame that gets 9 or 10 keeps its session alive, and changes nothing else. Other late or repeated frames get no reply.
