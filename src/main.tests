@@ -1,5 +1,4 @@
-// These tests run the real main on a simulated network and clock. They build and read datagrams
-// without src/wire.stet, so that they notice a change to the protocol.
+// These tests run the real main on a simulated network and clock.
 import codec
 import fake_net
 import net
@@ -9,140 +8,20 @@ import tasks
 import server/scenarios {
   checkpoint, kill, main_host, move_clock, run_command, send_sigterm, start, wait,
 }
+import ./testing/clients {
+  Client, accepts_session, exchange, join, join_and_subscribe, join_everyone, join_from,
+  join_request, new_device, receive, send,
+}
+import ./testing/datagrams {
+  all_32, hello, is_mix, packet, patch_fields, patch_reply, refusal, revision_in, subscribed,
+}
+import ./testing/people { air_id, ann_id, bob_id, gus_id, pat_id, sam_id }
+import ./testing/stage {
+  file_with_guest_on_air, file_with_patches, file_with_waiting_guest, studio_file, token_of,
+  tokens_setting, with_server,
+}
 
 with scenarios
-
-const studio_file = """
-  \{
-    "on_air": [0],
-    "people": [
-      \{ "id": 0, "name": "air", "role": "broadcast" },
-      \{ "id": 1, "name": "ann", "role": "host" },
-      \{ "id": 2, "name": "bob", "role": "host" },
-      \{ "id": 3, "name": "gus", "role": "guest" },
-      \{ "id": 4, "name": "pat", "role": "producer" },
-      \{ "id": 5, "name": "sam", "role": "producer" }
-    ]
-  }
-  """
-
-fn token_of(name: Str) -> Text { "{name}-0123456789abcdef" }
-
-fn tokens_setting() -> Text {
-  pairs = ["air", "ann", "bob", "gus", "pat", "sam"].map(name => "{name}:{token_of(name)}")
-  "TOKENS={pairs.join(",")}"
-}
-
-fn with_server(file: Str = studio_file, scenario: fn()) {
-  scenarios.run(
-    main,
-    settings: ["--listen", "127.0.0.1:8090", "--studio", "studio.json", tokens_setting()],
-    files: [("studio.json", file)],
-    scenario,
-  )
-}
-
-fn packet(kind: u8, body: [u8]) -> List<u8> { concat(["TB", [1, kind], body]) }
-
-fn is_mix(datagram: [u8]) -> Bool { datagram.starts_with(packet(0x84, [])) }
-
-// Devices are plain sockets. A scene's `write_bytes` takes 10 ms, so it would fall behind the
-// mixes.
-fn new_device() -> net.Socket {
-  :ok(device) = Udp.connect("127.0.0.1", 8090) else panic("no socket")
-  device
-}
-
-fn send(device: net.Socket, datagram: [u8]) { expect Udp.write(device, datagram) is :sent }
-
-// Returns the next datagram, or an empty one if none arrives in time.
-fn receive(device: net.Socket, limit: Duration) -> List<u8> {
-  var datagram = List<u8>()
-  _ = tasks.limit_waits(limit, () => Udp.receive(device, edit datagram, 2000))
-  datagram
-}
-
-// Sends a datagram, and returns the reply that arrives within 100 ms, if any. Mixes are skipped.
-fn exchange(device: net.Socket, datagram: [u8]) -> List<u8> {
-  send(device, datagram)
-  deadline = Clock.monotonic() + 100ms
-  loop {
-    reply = receive(device, deadline - Clock.monotonic())
-    if not is_mix(reply) { return reply }
-  }
-}
-
-fn hello() -> List<u8> { packet(0x01, [0; 40]) }
-
-fn refusal(code: u8) -> List<u8> { packet(0xff, [code]) }
-
-// Says hello, and returns the join request that would follow.
-fn join_request(device: net.Socket, token: Str) -> List<u8> {
-  packet(0x02, concat([exchange(device, hello())[4..], token]))
-}
-
-type Client { device: net.Socket, session: List<u8> }
-
-fn join_from(take device: net.Socket, name: Str) -> Client {
-  welcome = exchange(device, join_request(device, token_of(name)))
-  expect welcome.starts_with(packet(0x82, [])) and welcome.size == 21
-  Client { device, session: welcome[4..] }
-}
-
-fn join(name: Str) -> Client { join_from(new_device(), name) }
-
-fn Client.request(self, kind: u8, body: [u8] = []) -> List<u8> {
-  exchange(@device, packet(kind, concat([@session, body])))
-}
-
-// Sends a keep-alive, which is only answered if the session is over.
-fn accepts_session(device: net.Socket, session: [u8]) -> Bool {
-  reply = exchange(device, packet(0x03, session))
-  expect reply.is_empty() or reply == refusal(4)
-  reply.is_empty()
-}
-
-fn Client.is_joined(self) -> Bool { accepts_session(@device, @session) }
-
-fn Client.subscribe(self, revision: u64, first_volumes: [u8]) -> List<u8> {
-  others = List.filled(32 - first_volumes.size, u8(0))
-  @request(0x05, concat([revision.be_bytes(), first_volumes, others]))
-}
-
-fn subscribed(revision: u64) -> List<u8> { packet(0x83, revision.be_bytes()) }
-
-fn join_and_subscribe(name: Str, first_volumes: [u8]) -> Client {
-  client = join(name)
-  expect client.subscribe(0, first_volumes) == subscribed(0)
-  client
-}
-
-fn steady(level: i16) -> List<u8> { List.filled_by(960, i => u16.wrap(level).be_bytes()[i % 2]) }
-
-fn Client.frame(self, number: Int, circuits: u32, level: i16) -> List<u8> {
-  packet(0x06, concat([@session, u64(number).be_bytes(), circuits.be_bytes(), steady(level)]))
-}
-
-fn Client.private_frame(self, number: Int, host: u8, level: i16) -> List<u8> {
-  packet(0x07, concat([@session, u64(number).be_bytes(), [host], steady(level)]))
-}
-
-fn Client.skip_mixes(self) {
-  while is_mix(receive(@device, 1ms)) {}
-}
-
-// Sends a datagram, unless it's empty, and returns the next mix's tick and level.
-fn Client.next_mix(self, datagram: [u8] = []) -> (Int, i16) {
-  if not datagram.is_empty() { send(@device, datagram) }
-  @tick_and_level(receive(@device, 10s))
-}
-
-fn Client.tick_and_level(self, mix: [u8]) -> (Int, i16) {
-  expect mix.starts_with(packet(0x84, @session))
-  level = i16.wrap(mix.be16(29) else panic("the mix is too short"))
-  expect mix[29..] == steady(level)
-  (Int(mix.be64(21) else panic("the mix is too short")), level)
-}
 
 // Sends one datagram on each tick while they last, and returns the levels of the next 40 mixes.
 fn Client.converse(self, datagrams: [List<u8>]) -> List<i16> {
@@ -791,19 +670,6 @@ test "a cookie and a session key from before a restart are no good after it" {
   })
 }
 
-// Circuit 0 is on air, 1 is the crew's, and 2 is for waiting guests.
-fn file_with_waiting_guest() -> Text {
-  studio_file.replace(`"gus"`, `"gus", "talk": [2], "listen": [0, 2]`)
-}
-
-fn file_with_patches() -> Text {
-  file_with_waiting_guest().replace(`"pat"`, `"pat", "talk": [1, 2]`)
-}
-
-fn join_everyone() -> List<Client> {
-  ["air", "ann", "bob", "gus", "pat", "sam"].map(name => join(name))
-}
-
 test "the studio file keeps a guest and a producer off the air, and the guest from the crew" {
   with_server(file_with_patches(), () => {
     [air, ann, bob, gus, pat, _] = join_everyone() else panic("six have joined")
@@ -828,38 +694,6 @@ test "an empty list in the studio file allows no circuits" {
       rehearse([ann.sends([ann.frame(0, all_32, 10)]), gus.sends([gus.frame(0, all_32, 100)])])
     expect heard == ["0x40", "0x40"]
   })
-}
-
-const air_id: u8 = 0
-const ann_id: u8 = 1
-const bob_id: u8 = 2
-const gus_id: u8 = 3
-const pat_id: u8 = 4
-const sam_id: u8 = 5
-const all_32: u32 = 0xffff_ffff
-
-fn patch_fields(person: u8, revision: u64, talk: u32, listen: u32) -> List<u8> {
-  concat([[person], revision.be_bytes(), talk.be_bytes(), listen.be_bytes()])
-}
-
-fn patch_reply(person: u8, revision: u64, talk: u32, listen: u32, joined: u8 = 1) -> List<u8> {
-  packet(0x85, concat([patch_fields(person, revision, talk, listen), [joined]]))
-}
-
-fn Client.get_patch(self, person: u8) -> List<u8> { @request(0x09, [person]) }
-
-fn Client.set_patch(self, person: u8, revision: u64, talk: u32, listen: u32) -> List<u8> {
-  @request(0x08, patch_fields(person, revision, talk, listen))
-}
-
-fn revision_in(reply: [u8]) -> u64 { reply.be64(5) else panic("the reply isn't a patch") }
-
-fn Client.revision_of(self, person: u8) -> u64 { revision_in(@get_patch(person)) }
-
-// Sets the patch of someone who has joined, and expects that to work.
-fn Client.repatch(self, person: u8, talk: u32, listen: u32) {
-  revision = @revision_of(person) + 1
-  expect @set_patch(person, revision, talk, listen) == patch_reply(person, revision, talk, listen)
 }
 
 // The levels of a client's mixes, and every other datagram that it was sent.
@@ -1156,14 +990,6 @@ test "a private frame, set, get or listen in keeps its session alive, even if it
     pat.skip_mixes()
     expect pat.is_joined()
   })
-}
-
-fn file_with_guest_on_air() -> Text {
-  studio_file.replace(`"gus"`, `"gus", "talk": [0, 2], "listen": [0, 2]`)
-}
-
-fn Client.listen_in(self, revision: u64, person: u8) -> List<u8> {
-  @request(0x0a, concat([revision.be_bytes(), [person]]))
 }
 
 test "a producer hears a host's mix from the tick after she listens in, until she subscribes" {
