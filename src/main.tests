@@ -10,15 +10,15 @@ import server/scenarios {
 }
 import ./testing/clients {
   Client, accepts_session, exchange, join, join_and_subscribe, join_everyone, join_from,
-  join_request, new_device, receive, send,
+  join_request, new_device, receive, send, with_cast,
 }
 import ./testing/datagrams {
   all_32, hello, is_mix, packet, patch_fields, patch_reply, refusal, revision_in, subscribed,
 }
 import ./testing/people { air_id, ann_id, bob_id, gus_id, pat_id, sam_id }
 import ./testing/stage {
-  file_with_guest_on_air, file_with_patches, file_with_waiting_guest, studio_file, token_of,
-  tokens_setting, with_server,
+  file_with_guest_on_air, file_with_guest_and_pat_off_air, file_with_waiting_guest, studio_file,
+  token_of, tokens_setting, with_server,
 }
 
 with scenarios
@@ -88,7 +88,7 @@ test "the server exits with 1 if its socket fails, but not if a datagram is refu
 test "a person joins with their token, and stays until they leave" {
   with_server(() => {
     gus = join("gus")
-    expect gus.session[0] == 3 and gus.is_joined()
+    expect gus.id() == gus_id and gus.is_joined()
     expect gus.request(0x04).is_empty()
     expect not gus.is_joined()
   })
@@ -115,7 +115,7 @@ test "the longest token that the server starts with can join" {
     start(["TOKENS=ann:{token}"])
     ann = new_device()
     expect exchange(ann, join_request(ann, token.repeat(3))) == refusal(2)
-    expect exchange(ann, join_request(ann, token)).starts_with(packet(0x82, [1]))
+    expect exchange(ann, join_request(ann, token)).starts_with(packet(0x82, [ann_id]))
   })
 }
 
@@ -139,7 +139,7 @@ test "a public address that keeps guessing is told to try later, and locks nobod
     for _ in 0..30 { expect try_token_from(eve, "guess") == refusal(2) }
     expect try_token_from(eve, "guess") == refusal(3)
     expect try_token_from(fake_net.nth_address(3), "guess") == refusal(2)
-    expect try_token_from(eve, token_of("ann")).starts_with(packet(0x82, [1]))
+    expect try_token_from(eve, token_of("ann")).starts_with(packet(0x82, [ann_id]))
   })
 }
 
@@ -155,7 +155,7 @@ test "a cookie is no good at the same port of another IP address" {
   with_server(() => {
     request = packet(0x02, concat([reply_sent_to("10.0.0.7", hello())[4..], token_of("ann")]))
     expect reply_sent_to("10.0.0.8", request) == refusal(1)
-    expect reply_sent_to("10.0.0.7", request).starts_with(packet(0x82, [1]))
+    expect reply_sent_to("10.0.0.7", request).starts_with(packet(0x82, [ann_id]))
   })
 }
 
@@ -175,8 +175,8 @@ test "a session works only from its address, with its key, for its person" {
     ann = join("ann")
     pat = join("pat")
     expect not accepts_session(new_device(), ann.session)
-    expect not accepts_session(ann.device, concat([[1], pat.session[1..]]))
-    expect not accepts_session(ann.device, concat([[4], ann.session[1..]]))
+    expect not accepts_session(ann.device, concat([[ann_id], pat.session[1..]]))
+    expect not accepts_session(ann.device, concat([[pat_id], ann.session[1..]]))
     expect ann.is_joined() and pat.is_joined()
   })
 }
@@ -211,7 +211,7 @@ test "a delayed copy of a host's join can't take back a device that has become t
     device = new_device()
     anns_join = join_request(device, token_of("ann"))
     if first_copy_arrived {
-      expect exchange(device, anns_join).starts_with(packet(0x82, [1]))
+      expect exchange(device, anns_join).starts_with(packet(0x82, [ann_id]))
     }
 
     wait(1s)
@@ -275,7 +275,7 @@ test "everyone talks at once, and each hears only the others" {
         ann.sends(List.filled_by(30, i => ann.frame(i, 0b11, 1000))),
         bob.listens(),
         gus.sends(List.filled_by(30, i => gus.frame(500 + i, 0b01, 200))),
-        pat.sends(List.filled_by(3, i => pat.private_frame(i, 1, 7000))),
+        pat.sends(List.filled_by(3, i => pat.private_frame(i, ann_id, 7000))),
       ])
     })
 
@@ -308,7 +308,7 @@ test "private frames stay off the air when they're reordered with on-air ones" {
     air = join("air")
     ann = join("ann")
     pat = join("pat")
-    private = pat.private_frame(1, 1, -9)
+    private = pat.private_frame(1, ann_id, -9)
     datagrams: List<List<u8>> = [pat.frame(0, 1, 10), pat.frame(2, 1, 12), private, private]
     heard = rehearse([air.listens(), ann.listens(), pat.sends(datagrams)])
     expect heard == ["0x2 10x1 0x1 12x1 0x35", "0x4 -9x1 0x35", "0x40"]
@@ -325,9 +325,11 @@ data Burst { after_tick: Int, kind: Kind, numbers: List<Int> }
 fn heard_on_air_and_by_ann(bursts: [Burst]) -> (Text, Text) {
   var levels = List.filled(4, List<i16>())
   with_server(() => {
-    var clients: List<Client> = [join("air")]
-    for name in ["ann", "bob", "pat"] { clients.push(join_and_subscribe(name, [100])) }
-    pat = clients[3]
+    air = join("air")
+    ann = join_and_subscribe("ann", [100])
+    bob = join_and_subscribe("bob", [100])
+    pat = join_and_subscribe("pat", [100])
+    clients: List<read Client> = [air, ann, bob, pat]
     start_on_next_tick(clients)
     for tick in 0..40 {
       for burst in bursts.filter(burst => burst.after_tick == tick) {
@@ -335,7 +337,7 @@ fn heard_on_air_and_by_ann(bursts: [Burst]) -> (Text, Text) {
           level = i16(100 * (number + 1))
           send(pat.device, match burst.kind {
             :on_air => pat.frame(number, 1, level)
-            :for_ann => pat.private_frame(number, 1, level)
+            :for_ann => pat.private_frame(number, ann_id, level)
           })
         }
       }
@@ -350,7 +352,7 @@ fn heard_on_air_and_by_ann(bursts: [Burst]) -> (Text, Text) {
 }
 
 // Waits for a tick, and leaves none of the clients with a mix to read.
-fn start_on_next_tick(clients: [Client]) {
+fn start_on_next_tick(clients: [read Client]) {
   clients[0].skip_mixes()
   _ = clients[0].next_mix()
   _ = tasks.map(clients, client => client.skip_mixes())
@@ -443,7 +445,7 @@ fn sent_to_outsiders(has_talkback: Bool) -> List<List<List<u8>>> {
     clients = ["ann", "pat", "air", "bob", "gus"].map(name => join(name))
     [ann, pat, ..] = clients else panic("five have joined")
     talkback = List.filled_by(30, i => {
-      if has_talkback { pat.private_frame(i, 1, 7000) } else { packet(0x03, pat.session) }
+      if has_talkback { pat.private_frame(i, ann_id, 7000) } else { packet(0x03, pat.session) }
     })
 
     first_revision = pat.revision_of(ann_id)
@@ -491,10 +493,10 @@ test "only a producer talks privately, only to a host who's there, and the broad
     _ann = join("ann")
     gus = join("gus")
     pat = join("pat")
-    expect exchange(gus.device, gus.private_frame(0, 1, 5)) == refusal(5)
+    expect exchange(gus.device, gus.private_frame(0, ann_id, 5)) == refusal(5)
     expect exchange(air.device, air.frame(0, 1, 5)) == refusal(5)
     expect air.subscribe(0, [100, 100]) == refusal(5)
-    for person in [u8(0), 2, 3, 4, 127] {
+    for person in [air_id, bob_id, gus_id, pat_id, 127] {
       expect exchange(pat.device, pat.private_frame(0, person, 5)) == refusal(6)
     }
   })
@@ -528,8 +530,8 @@ test "every frame that arrives while the server is late is heard on its tick" {
     _ = tasks.all(
       () => for number in 1..=20 {
         // Each frame has to queue behind other requests. A simulated socket holds 256 in all.
-        for _ in 0..40 { send(gus.device, packet(0x03, gus.session)) }
-        send(ann.device, ann.frame(number, 1, i16(number)))
+        for _ in 0..40 { gus.keep_alive() }
+        ann.talk(number, 1, i16(number))
         if number > early { _ = tasks.sleep(10ms) }
       },
       () => {
@@ -553,7 +555,7 @@ test "a voice that starts while the server is late is heard with no gap" {
       () => {
         _ = tasks.sleep(51ms)  // Five ticks are overdue by now.
         for number in 1..=5 {
-          send(ann.device, ann.frame(number, 1, i16(number)))
+          ann.talk(number, 1, i16(number))
           _ = tasks.sleep(10ms)
         }
       },
@@ -583,7 +585,7 @@ test "wherever a short stall falls, a voice is heard whole, and at most a tick l
       () => tasks.map_index(12, i => {
         jitter = if has_jitter and i == 9 { 19ms } else { 0ms }
         _ = tasks.sleep(starts_after * 1ms + i * 10ms + jitter)
-        send(ann.device, ann.frame(i, 1, i16(i + 1)))
+        ann.talk(i, 1, i16(i + 1))
       }),
     )
 
@@ -602,7 +604,9 @@ FullSocket is Udp {
   forward receive, receive_now, reply_all, close
 
   fn reply(self, socket: net.Socket, to: net.Peer, bytes: [u8]) -> Udp.reply {
-    if bytes.starts_with(packet(0x84, [1])) and bytes.be64(21) is some(tick) and 100 <= tick < 200 {
+    if bytes.starts_with(packet(0x84, [ann_id]))
+        and bytes.be64(21) is some(tick)
+        and 100 <= tick < 200 {
       if tasks.sleep((200 - Int(tick)) * 10ms) is not :woke { return :timed_out }
     }
 
@@ -634,7 +638,7 @@ test "mixes stop after five seconds with no request, and keep-alives prevent tha
     for _ in 0..3 {
       wait(4s)
       air.skip_mixes()
-      send(air.device, packet(0x03, air.session))
+      air.keep_alive()
     }
 
     var mix_count = 0
@@ -646,7 +650,7 @@ test "mixes stop after five seconds with no request, and keep-alives prevent tha
 test "after a crash, a client is told to join again, and can number its frames from 0" {
   with_server(() => {
     before = join("ann")
-    send(before.device, before.frame(900, 1, 5))
+    before.talk(900, 1, 5)
     kill()
     start([])
     expect not before.is_joined()
@@ -671,16 +675,15 @@ test "a cookie and a session key from before a restart are no good after it" {
 }
 
 test "the studio file keeps a guest and a producer off the air, and the guest from the crew" {
-  with_server(file_with_patches(), () => {
-    [air, ann, bob, gus, pat, _] = join_everyone() else panic("six have joined")
-    expect ann.subscribe(0, [100; 3]) == subscribed(0)
-    expect gus.subscribe(0, [100; 3]) == subscribed(0)
+  with_cast(file_with_guest_and_pat_off_air(), cast => {
+    expect cast.ann.subscribe(0, [100; 3]) == subscribed(0)
+    expect cast.gus.subscribe(0, [100; 3]) == subscribed(0)
     heard = rehearse([
-      air.listens(),
-      gus.sends([gus.frame(0, 0b101, 100)]),
-      ann.listens(),
-      bob.sends([bob.frame(0, 0b001, 10)]),
-      pat.sends([pat.frame(0, 0b011, 1000)]),
+      cast.air.listens(),
+      cast.gus.sends([cast.gus.frame(0, 0b101, 100)]),
+      cast.ann.listens(),
+      cast.bob.sends([cast.bob.frame(0, 0b001, 10)]),
+      cast.pat.sends([cast.pat.frame(0, 0b011, 1000)]),
     ])
     expect heard[..3] == ["0x2 10x1 0x37", "0x2 10x1 0x37", "0x2 1110x1 0x37"]
   })
@@ -700,7 +703,7 @@ test "an empty list in the studio file allows no circuits" {
 data Recording { levels: List<i16> = [], replies: List<List<u8>> = [] }
 
 // Calls `after_tick` with 0, 1 and so on, and records each client up to the tick after each call.
-fn record(clients: [Client], ticks: Int, after_tick: fn(Int)) -> List<Recording> {
+fn record(clients: [read Client], ticks: Int, after_tick: fn(Int)) -> List<Recording> {
   var recordings = List.filled(clients.size, Recording {})
   start_on_next_tick(clients)
   for tick in 0..ticks {
@@ -720,24 +723,20 @@ fn record(clients: [Client], ticks: Int, after_tick: fn(Int)) -> List<Recording>
 }
 
 // Calls `after_tick` with 0 to 39, and returns what each client heard on ticks 1 to 40.
-fn perform(clients: [Client], after_tick: fn(Int)) -> List<Text> {
+fn perform(clients: [read Client], after_tick: fn(Int)) -> List<Text> {
   recordings = record(clients, 40, after_tick)
   expect recordings.all(recording => recording.replies.is_empty())
   recordings.map(recording => runs_of(recording.levels))
 }
 
 test "a guest is on air from the frame after he's put on, until the tick after he's cut" {
-  with_server(file_with_patches(), () => {
-    clients = join_everyone()
-    [_, _, _, gus, pat, _] = clients else panic("six have joined")
-    expect pat.subscribe(0, [0, 0, 100]) == subscribed(0)
-    heard = perform(clients, tick => {
-      if tick <= 9 {
-        send(gus.device, gus.frame(tick, 0b101, i16(100 * (tick + 1))))
-      }
+  with_cast(file_with_guest_and_pat_off_air(), cast => {
+    expect cast.pat.subscribe(0, [0, 0, 100]) == subscribed(0)
+    heard = perform(cast.everyone(), tick => {
+      if tick <= 9 { cast.gus.talk(tick, 0b101, i16(100 * (tick + 1))) }
 
-      if tick == 1 { pat.repatch(gus_id, talk: 0b101, listen: 0b101) }
-      if tick == 7 { pat.repatch(gus_id, talk: 0b100, listen: 0b101) }
+      if tick == 1 { cast.pat.repatch(gus_id, talk: 0b101, listen: 0b101) }
+      if tick == 7 { cast.pat.repatch(gus_id, talk: 0b100, listen: 0b101) }
     })
 
     expect heard[air_id] == "0x4 300x1 400x1 500x1 0x33"
@@ -746,17 +745,15 @@ test "a guest is on air from the frame after he's put on, until the tick after h
 }
 
 test "a frame with no circuit left still sets the timing, and its repeat isn't heard" {
-  with_server(file_with_patches(), () => {
-    clients = join_everyone()
-    [_, _, _, gus, pat, _] = clients else panic("six have joined")
-    heard = perform(clients, tick => {
+  with_cast(file_with_guest_and_pat_off_air(), cast => {
+    heard = perform(cast.everyone(), tick => {
       if tick == 0 {
-        send(gus.device, gus.frame(0, 0b001, 100))
-        pat.repatch(gus_id, talk: 0b001, listen: 0b101)
-        send(gus.device, gus.frame(0, 0b001, 100))
+        cast.gus.talk(0, 0b001, 100)
+        cast.pat.repatch(gus_id, talk: 0b001, listen: 0b101)
+        cast.gus.talk(0, 0b001, 100)
       }
 
-      if tick == 3 { send(gus.device, gus.frame(1, 0b001, 200)) }
+      if tick == 3 { cast.gus.talk(1, 0b001, 200) }
     })
 
     expect heard[air_id] == "0x3 200x1 0x36"
@@ -764,15 +761,13 @@ test "a frame with no circuit left still sets the timing, and its repeat isn't h
 }
 
 test "a subscribed volume counts on just the ticks when its circuit is allowed" {
-  with_server(file_with_patches(), () => {
-    clients = join_everyone()
-    [_, _, bob, gus, pat, _] = clients else panic("six have joined")
-    expect gus.subscribe(0, [50, 200]) == subscribed(0)
-    heard = perform(clients, tick => {
-      send(bob.device, bob.frame(tick, 0b011, 100))
-      if tick == 10 { pat.repatch(gus_id, talk: 0b100, listen: 0b011) }
-      if tick == 20 { pat.repatch(gus_id, talk: 0b100, listen: 0) }
-      if tick == 30 { pat.repatch(gus_id, talk: 0b100, listen: 0b001) }
+  with_cast(file_with_guest_and_pat_off_air(), cast => {
+    expect cast.gus.subscribe(0, [50, 200]) == subscribed(0)
+    heard = perform(cast.everyone(), tick => {
+      cast.bob.talk(tick, 0b011, 100)
+      if tick == 10 { cast.pat.repatch(gus_id, talk: 0b100, listen: 0b011) }
+      if tick == 20 { cast.pat.repatch(gus_id, talk: 0b100, listen: 0) }
+      if tick == 30 { cast.pat.repatch(gus_id, talk: 0b100, listen: 0b001) }
     })
 
     expect heard[gus_id] == "0x2 50x8 200x10 0x10 50x10"
@@ -781,16 +776,14 @@ test "a subscribed volume counts on just the ticks when its circuit is allowed" 
 }
 
 test "empty patches don't stop private talkback, or its ducking" {
-  with_server(file_with_patches(), () => {
-    clients = join_everyone()
-    [_, ann, bob, _, pat, _] = clients else panic("six have joined")
-    expect ann.subscribe(0, [100]) == subscribed(0)
-    pat.repatch(ann_id, talk: 0, listen: 0)
-    pat.repatch(pat_id, talk: 0, listen: 0)
-    heard = perform(clients, tick => {
-      send(bob.device, bob.frame(tick, 0b001, 400))
-      if tick == 10 { send(pat.device, pat.private_frame(0, ann_id, 1000)) }
-      if tick == 20 { pat.repatch(ann_id, talk: 0, listen: 0b001) }
+  with_cast(file_with_guest_and_pat_off_air(), cast => {
+    expect cast.ann.subscribe(0, [100]) == subscribed(0)
+    cast.pat.repatch(ann_id, talk: 0, listen: 0)
+    cast.pat.repatch(pat_id, talk: 0, listen: 0)
+    heard = perform(cast.everyone(), tick => {
+      cast.bob.talk(tick, 0b001, 400)
+      if tick == 10 { cast.pat.talk_privately(0, ann_id, 1000) }
+      if tick == 20 { cast.pat.repatch(ann_id, talk: 0, listen: 0b001) }
     })
 
     expect heard[ann_id] == "0x12 1000x1 0x7 100x17 400x3"
@@ -803,7 +796,7 @@ fn guests_first_patch_in_hex(revision: u64) -> Text {
 }
 
 test "a cut outlasts stale sets, leaving, timing out and rejoining, but not a restart" {
-  with_server(file_with_patches(), () => {
+  with_server(file_with_guest_and_pat_off_air(), () => {
     pat = join("pat")
     sam = join("sam")
     first = pat.revision_of(gus_id)
@@ -844,31 +837,30 @@ test "a cut outlasts stale sets, leaving, timing out and rejoining, but not a re
 test "a set from before a restart doesn't undo a later cut" {
   with_server(file_with_waiting_guest(), () => {
     earlier = join_everyone()
-    r = earlier[pat_id].revision_of(gus_id)
-    heard_earlier = perform(earlier, tick => {
-      send(earlier[gus_id].device, earlier[gus_id].frame(tick, 0b101, 100))
-      if tick == 0 { earlier[pat_id].repatch(gus_id, talk: 0b101, listen: 0b101) }
-      if tick == 10 { earlier[pat_id].repatch(gus_id, talk: 0b100, listen: 0b101) }
+    r = earlier.pat.revision_of(gus_id)
+    heard_earlier = perform(earlier.everyone(), tick => {
+      earlier.gus.talk(tick, 0b101, 100)
+      if tick == 0 { earlier.pat.repatch(gus_id, talk: 0b101, listen: 0b101) }
+      if tick == 10 { earlier.pat.repatch(gus_id, talk: 0b100, listen: 0b101) }
     })
 
     expect heard_earlier[air_id] == "0x3 100x7 0x30"
     kill()
     start([])
 
-    clients = join_everyone()
-    [_, _, _, gus, pat, sam] = clients else panic("six have joined")
-    s = sam.revision_of(gus_id)
-    expect sam.get_patch(gus_id) == patch_reply(gus_id, s, talk: 0b100, listen: 0b101)
+    cast = join_everyone()
+    s = cast.sam.revision_of(gus_id)
+    expect cast.sam.get_patch(gus_id) == patch_reply(gus_id, s, talk: 0b100, listen: 0b101)
     cut = patch_reply(gus_id, s + 2, talk: 0b100, listen: 0b101)
-    heard = perform(clients, tick => {
-      send(gus.device, gus.frame(tick, 0b101, 100))
-      if tick == 0 { sam.repatch(gus_id, talk: 0b101, listen: 0b101) }
-      if tick == 10 { sam.repatch(gus_id, talk: 0b100, listen: 0b101) }
+    heard = perform(cast.everyone(), tick => {
+      cast.gus.talk(tick, 0b101, 100)
+      if tick == 0 { cast.sam.repatch(gus_id, talk: 0b101, listen: 0b101) }
+      if tick == 10 { cast.sam.repatch(gus_id, talk: 0b100, listen: 0b101) }
       if tick == 11 {
-        expect pat.set_patch(gus_id, r + 3, talk: 0b101, listen: 0b101) == cut
+        expect cast.pat.set_patch(gus_id, r + 3, talk: 0b101, listen: 0b101) == cut
       }
 
-      if tick == 31 { pat.repatch(gus_id, talk: 0b101, listen: 0b101) }
+      if tick == 31 { cast.pat.repatch(gus_id, talk: 0b101, listen: 0b101) }
     })
 
     expect heard[air_id] == "0x3 100x7 0x24 100x6"
@@ -877,13 +869,13 @@ test "a set from before a restart doesn't undo a later cut" {
 
 test "a set from before a restart changes nothing, even if no patch was ever set" {
   with_server(file_with_waiting_guest(), () => {
-    r = join_everyone()[pat_id].revision_of(gus_id)
+    r = join_everyone().pat.revision_of(gus_id)
     kill()
     start([])
 
-    [_, _, _, _, pat, _] = join_everyone() else panic("six have joined")
-    from_file = patch_reply(gus_id, pat.revision_of(gus_id), talk: 0b100, listen: 0b101)
-    expect pat.set_patch(gus_id, r + 1, talk: 0b101, listen: 0b101) == from_file
+    cast = join_everyone()
+    from_file = patch_reply(gus_id, cast.pat.revision_of(gus_id), talk: 0b100, listen: 0b101)
+    expect cast.pat.set_patch(gus_id, r + 1, talk: 0b101, listen: 0b101) == from_file
   })
 }
 
@@ -901,12 +893,12 @@ test "over any restarts, a set changes a patch only if it's based on the latest 
     var outdated = List<u64>()
     for run in runs {
       began_at = Clock.monotonic()
-      [_, _, _, _, pat, sam] = join_everyone() else panic("six have joined")
+      cast = join_everyone()
       for done in 0..=run.sets {
-        if done > 0 { sam.repatch(person, talk: 0, listen: u32(done)) }
-        in_force = sam.get_patch(person)
+        if done > 0 { cast.sam.repatch(person, talk: 0, listen: u32(done)) }
+        in_force = cast.sam.get_patch(person)
         for revision in outdated {
-          expect pat.set_patch(person, revision + 1, all_32, all_32) == in_force
+          expect cast.pat.set_patch(person, revision + 1, all_32, all_32) == in_force
         }
 
         outdated.push(revision_in(in_force))
@@ -923,37 +915,37 @@ test "over any restarts, a set changes a patch only if it's based on the latest 
 }
 
 test "only a producer sets a patch or gets another's, and only for someone who has one" {
-  with_server(file_with_patches(), () => {
-    [air, ann, _, gus, pat, _] = join_everyone() else panic("six have joined")
-    before = List.filled_by(6, id => pat.get_patch(u8(id)))
+  with_cast(file_with_guest_and_pat_off_air(), cast => {
+    before = List.filled_by(6, id => cast.pat.get_patch(u8(id)))
     anns_revision = revision_in(before[ann_id])
     next = revision_in(before[gus_id]) + 1
-    expect gus.set_patch(gus_id, next, all_32, all_32) == refusal(5)
+    expect cast.gus.set_patch(gus_id, next, all_32, all_32) == refusal(5)
     for person in [gus_id, 99] {
-      expect ann.set_patch(person, next, all_32, all_32) == refusal(5)
-      expect ann.get_patch(person) == refusal(5)
+      expect cast.ann.set_patch(person, next, all_32, all_32) == refusal(5)
+      expect cast.ann.get_patch(person) == refusal(5)
     }
 
-    expect air.get_patch(air_id) == refusal(5)
+    expect cast.air.get_patch(air_id) == refusal(5)
     for person in [air_id, 99] {
-      expect pat.set_patch(person, next, all_32, all_32) == refusal(7)
-      expect pat.get_patch(person) == refusal(7)
+      expect cast.pat.set_patch(person, next, all_32, all_32) == refusal(7)
+      expect cast.pat.get_patch(person) == refusal(7)
     }
 
     fields = patch_fields(gus_id, next, all_32, all_32)
-    wrong_key = concat([[pat_id], gus.session[1..]])
-    expect exchange(pat.device, packet(0x08, concat([wrong_key, fields]))) == refusal(4)
-    expect exchange(pat.device, packet(0x09, concat([wrong_key, [99]]))) == refusal(4)
-    expect pat.set_patch(128, next, all_32, all_32).is_empty() and pat.get_patch(128).is_empty()
-    expect pat.request(0x08, fields[..16]).is_empty() and pat.request(0x09).is_empty()
+    wrong_key = concat([[pat_id], cast.gus.session[1..]])
+    expect exchange(cast.pat.device, packet(0x08, concat([wrong_key, fields]))) == refusal(4)
+    expect exchange(cast.pat.device, packet(0x09, concat([wrong_key, [99]]))) == refusal(4)
+    expect cast.pat.set_patch(128, next, all_32, all_32).is_empty()
+      and cast.pat.get_patch(128).is_empty()
+    expect cast.pat.request(0x08, fields[..16]).is_empty() and cast.pat.request(0x09).is_empty()
 
-    expect List.filled_by(6, id => pat.get_patch(u8(id))) == before
-    expect ann.get_patch(ann_id) == patch_reply(ann_id, anns_revision, all_32, all_32)
+    expect List.filled_by(6, id => cast.pat.get_patch(u8(id))) == before
+    expect cast.ann.get_patch(ann_id) == patch_reply(ann_id, anns_revision, all_32, all_32)
   })
 }
 
 test "when two producers set one patch at once, one wins and both are told which" {
-  with_server(file_with_patches(), () => {
+  with_server(file_with_guest_and_pat_off_air(), () => {
     producers = [join("pat"), join("sam")]
     next = producers[0].revision_of(gus_id) + 1
     replies = simulate(only: [], () => {
@@ -993,22 +985,20 @@ test "a private frame, set, get or listen in keeps its session alive, even if it
 }
 
 test "a producer hears a host's mix from the tick after she listens in, until she subscribes" {
-  with_server(file_with_guest_on_air(), () => {
-    clients = join_everyone()
-    [_, ann, bob, gus, pat, sam] = clients else panic("six have joined")
-    expect ann.subscribe(0, [50, 0, 200]) == subscribed(0)
-    expect pat.subscribe(1, [100, 100]) == subscribed(1)
-    heard = perform(clients, tick => {
-      send(ann.device, ann.frame(tick, 0b001, 7))
-      send(bob.device, bob.frame(tick, 0b001, 100))
-      send(sam.device, sam.frame(tick, 0b010, 1000))
-      send(gus.device, gus.frame(tick, 0b100, 10))
+  with_cast(file_with_guest_on_air(), cast => {
+    expect cast.ann.subscribe(0, [50, 0, 200]) == subscribed(0)
+    expect cast.pat.subscribe(1, [100, 100]) == subscribed(1)
+    heard = perform(cast.everyone(), tick => {
+      cast.ann.talk(tick, 0b001, 7)
+      cast.bob.talk(tick, 0b001, 100)
+      cast.sam.talk(tick, 0b010, 1000)
+      cast.gus.talk(tick, 0b100, 10)
       if tick == 10 {
-        reply = pat.request(0x0a, [0, 0, 0, 0, 0, 0, 0, 2, 1])
+        reply = cast.pat.request(0x0a, [0, 0, 0, 0, 0, 0, 0, 2, 1])
         expect codec.hex(reply) == "544201830000000000000002"
       }
 
-      if tick == 20 { expect pat.subscribe(3, [100, 100]) == subscribed(3) }
+      if tick == 20 { expect cast.pat.subscribe(3, [100, 100]) == subscribed(3) }
     })
 
     expect heard[pat_id] == "0x2 1107x8 70x10 1107x20"
@@ -1018,15 +1008,13 @@ test "a producer hears a host's mix from the tick after she listens in, until sh
 }
 
 test "listening in follows a guest's patch and subscribes as they change" {
-  with_server(file_with_guest_on_air(), () => {
-    clients = join_everyone()
-    [_, _, bob, gus, pat, _] = clients else panic("six have joined")
-    expect gus.subscribe(0, [50, 200]) == subscribed(0)
-    expect pat.listen_in(0, gus_id) == subscribed(0)
-    heard = perform(clients, tick => {
-      send(bob.device, bob.frame(tick, 0b011, 100))
-      if tick == 10 { pat.repatch(gus_id, talk: 0b101, listen: 0b011) }
-      if tick == 20 { expect gus.subscribe(1, [30]) == subscribed(1) }
+  with_cast(file_with_guest_on_air(), cast => {
+    expect cast.gus.subscribe(0, [50, 200]) == subscribed(0)
+    expect cast.pat.listen_in(0, gus_id) == subscribed(0)
+    heard = perform(cast.everyone(), tick => {
+      cast.bob.talk(tick, 0b011, 100)
+      if tick == 10 { cast.pat.repatch(gus_id, talk: 0b101, listen: 0b011) }
+      if tick == 20 { expect cast.gus.subscribe(1, [30]) == subscribed(1) }
     })
 
     expect heard[pat_id] == "0x2 50x8 200x10 30x20"
@@ -1043,7 +1031,7 @@ test "listening in is silent while the guest has no session, and follows each on
     var gus: Client? = none, levels = List<i16>()
     first_tick = pat.next_mix().0 + 1
     for tick in 0..540 {
-      send(bob.device, bob.frame(tick, 0b001, 100))
+      bob.talk(tick, 0b001, 100)
       if tick == 10 { gus = join_and_subscribe("gus", [50]) }
       if tick == 20 and gus is some(leaver) { send(leaver.device, packet(0x04, leaver.session)) }
       if tick == 30 { gus = join_and_subscribe("gus", [200]) }
@@ -1072,12 +1060,12 @@ test "listening in and subscribing share a revision, and a new session starts wi
       rehearse([pat.listens(), ann.listens(), gus.listens(), bob.sends([bob.frame(0, 1, 100)])])
     expect heard[..3] == ["0x2 200x1 0x37", "0x2 50x1 0x37", "0x2 200x1 0x37"]
 
-    rejoined = [join("pat")]
-    heard_afresh = perform(rejoined, tick => {
-      send(bob.device, bob.frame(100 + tick, 0b001, 100))
-      if tick == 10 { expect rejoined[0].listen_in(0, ann_id) == subscribed(0) }
-      if tick == 20 { expect rejoined[0].subscribe(1, [100]) == subscribed(1) }
-      if tick == 30 { expect rejoined[0].listen_in(1, gus_id) == subscribed(1) }
+    rejoined = join("pat")
+    heard_afresh = perform([rejoined], tick => {
+      bob.talk(100 + tick, 0b001, 100)
+      if tick == 10 { expect rejoined.listen_in(0, ann_id) == subscribed(0) }
+      if tick == 20 { expect rejoined.subscribe(1, [100]) == subscribed(1) }
+      if tick == 30 { expect rejoined.listen_in(1, gus_id) == subscribed(1) }
     })
 
     expect heard_afresh == ["0x10 50x10 100x20"]
@@ -1085,20 +1073,18 @@ test "listening in and subscribing share a revision, and a new session starts wi
 }
 
 test "two producers listen in on one host at once, and each stops by herself" {
-  with_server(file_with_guest_on_air(), () => {
-    clients = join_everyone()
-    [_, ann, bob, gus, _, sam] = clients else panic("six have joined")
-    expect ann.subscribe(0, [200]) == subscribed(0)
+  with_cast(file_with_guest_on_air(), cast => {
+    expect cast.ann.subscribe(0, [200]) == subscribed(0)
     replies = simulate(only: [], () => {
       sim.set_max_delay(0s)
-      tasks.map([pat_id, sam_id], id => clients[id].listen_in(0, ann_id))
+      tasks.map([pat_id, sam_id], id => cast.everyone()[id].listen_in(0, ann_id))
     })
 
     expect replies == [subscribed(0), subscribed(0)]
-    heard = perform(clients, tick => {
-      send(bob.device, bob.frame(tick, 0b001, 10_000))
-      send(gus.device, gus.frame(tick, 0b001, 10_000))
-      if tick == 10 { expect sam.subscribe(1, [10]) == subscribed(1) }
+    heard = perform(cast.everyone(), tick => {
+      cast.bob.talk(tick, 0b001, 10_000)
+      cast.gus.talk(tick, 0b001, 10_000)
+      if tick == 10 { expect cast.sam.subscribe(1, [10]) == subscribed(1) }
     })
 
     expect heard[ann_id] == "0x2 32767x38" and heard[pat_id] == "0x2 32767x38"
@@ -1108,47 +1094,50 @@ test "two producers listen in on one host at once, and each stops by herself" {
 }
 
 test "only a producer listens in, and only on a host or guest" {
-  with_server(file_with_guest_on_air(), () => {
-    clients = join_everyone()
-    [_, ann, _, gus, pat, _] = clients else panic("six have joined")
-    for id in [ann_id, gus_id, air_id] { expect clients[id].listen_in(9, bob_id) == refusal(5) }
-    expect ann.listen_in(9, 99) == refusal(5)
-    for person in [air_id, pat_id, sam_id, 99] { expect pat.listen_in(9, person) == refusal(8) }
+  with_cast(file_with_guest_on_air(), cast => {
+    for id in [ann_id, gus_id, air_id] {
+      expect cast.everyone()[id].listen_in(9, bob_id) == refusal(5)
+    }
+
+    expect cast.ann.listen_in(9, 99) == refusal(5)
+    for person in [air_id, pat_id, sam_id, 99] {
+      expect cast.pat.listen_in(9, person) == refusal(8)
+    }
 
     revision = u64(9).be_bytes()
-    wrong_key = concat([[pat_id], gus.session[1..]])
+    wrong_key = concat([[pat_id], cast.gus.session[1..]])
     for person in [ann_id, 99] {
-      expect exchange(pat.device, packet(0x0a, concat([wrong_key, revision, [person]])))
+      expect exchange(cast.pat.device, packet(0x0a, concat([wrong_key, revision, [person]])))
         == refusal(4)
     }
 
-    expect pat.listen_in(9, 128).is_empty() and pat.request(0x0a, revision).is_empty()
-    expect pat.subscribe(1, [100]) == subscribed(1) and ann.subscribe(1, [100]) == subscribed(1)
+    expect cast.pat.listen_in(9, 128).is_empty() and cast.pat.request(0x0a, revision).is_empty()
+    expect cast.pat.subscribe(1, [100]) == subscribed(1)
+      and cast.ann.subscribe(1, [100]) == subscribed(1)
   })
 }
 
 test "a listen in is refused whatever its revision, and the producer hears what she did before" {
   revision = u64(each(4, 5, 6))
-  with_server(() => {
-    [_, ann, bob, _, pat, _] = join_everyone() else panic("six have joined")
-    expect ann.subscribe(5, [50]) == subscribed(5)
-    expect pat.listen_in(5, ann_id) == subscribed(5)
-    expect ann.listen_in(revision, bob_id) == refusal(5)
-    expect pat.listen_in(revision, sam_id) == refusal(8)
-    expect pat.subscribe(0, [100]) == subscribed(5)
-    expect rehearse([pat.listens(), bob.sends([bob.frame(0, 1, 100)])])[0] == "0x2 50x1 0x37"
+  with_cast(cast => {
+    expect cast.ann.subscribe(5, [50]) == subscribed(5)
+    expect cast.pat.listen_in(5, ann_id) == subscribed(5)
+    expect cast.ann.listen_in(revision, bob_id) == refusal(5)
+    expect cast.pat.listen_in(revision, sam_id) == refusal(8)
+    expect cast.pat.subscribe(0, [100]) == subscribed(5)
+    expect rehearse([cast.pat.listens(), cast.bob.sends([cast.bob.frame(0, 1, 100)])])[0]
+      == "0x2 50x1 0x37"
   })
 }
 
 test "a producer who listens in doesn't hear her own voice, though the host does" {
-  with_server(() => {
-    [_, ann, bob, _, pat, _] = join_everyone() else panic("six have joined")
-    expect ann.subscribe(0, [100]) == subscribed(0)
-    expect pat.listen_in(0, ann_id) == subscribed(0)
+  with_cast(cast => {
+    expect cast.ann.subscribe(0, [100]) == subscribed(0)
+    expect cast.pat.listen_in(0, ann_id) == subscribed(0)
     heard = rehearse([
-      ann.listens(),
-      pat.sends([pat.frame(0, 1, 1000)]),
-      bob.sends([bob.frame(0, 1, 100)]),
+      cast.ann.listens(),
+      cast.pat.sends([cast.pat.frame(0, 1, 1000)]),
+      cast.bob.sends([cast.bob.frame(0, 1, 100)]),
     ])
     expect heard[..2] == ["0x2 1100x1 0x37", "0x2 100x1 0x37"]
   })
@@ -1156,15 +1145,13 @@ test "a producer who listens in doesn't hear her own voice, though the host does
 
 test "a producer who listens in hears neither a cue for the host nor its ducking" {
   speaker_id = each(pat_id, sam_id)
-  with_server(() => {
-    clients = join_everyone()
-    [_, ann, bob, _, pat, _] = clients else panic("six have joined")
-    speaker = clients[speaker_id]
-    expect ann.subscribe(0, [100]) == subscribed(0)
-    expect pat.listen_in(0, ann_id) == subscribed(0)
-    heard = perform(clients, tick => {
-      send(bob.device, bob.frame(tick, 0b001, 400))
-      if tick == 10 { send(speaker.device, speaker.private_frame(0, ann_id, 1000)) }
+  with_cast(cast => {
+    speaker = cast.everyone()[speaker_id]
+    expect cast.ann.subscribe(0, [100]) == subscribed(0)
+    expect cast.pat.listen_in(0, ann_id) == subscribed(0)
+    heard = perform(cast.everyone(), tick => {
+      cast.bob.talk(tick, 0b001, 400)
+      if tick == 10 { speaker.talk_privately(0, ann_id, 1000) }
     })
 
     expect heard[ann_id] == "0x2 400x10 1100x1 100x24 400x3"
@@ -1173,16 +1160,14 @@ test "a producer who listens in hears neither a cue for the host nor its ducking
 }
 
 test "listening in doesn't get a producer a circuit that her own patch forbids" {
-  with_server(() => {
-    clients = join_everyone()
-    [_, ann, bob, _, pat, sam] = clients else panic("six have joined")
-    expect ann.subscribe(0, [50, 200]) == subscribed(0)
-    expect pat.listen_in(0, ann_id) == subscribed(0)
-    heard = perform(clients, tick => {
-      send(bob.device, bob.frame(tick, 0b011, 100))
-      if tick == 10 { sam.repatch(pat_id, talk: all_32, listen: 0b001) }
-      if tick == 20 { sam.repatch(pat_id, talk: all_32, listen: 0) }
-      if tick == 30 { sam.repatch(pat_id, talk: all_32, listen: all_32) }
+  with_cast(cast => {
+    expect cast.ann.subscribe(0, [50, 200]) == subscribed(0)
+    expect cast.pat.listen_in(0, ann_id) == subscribed(0)
+    heard = perform(cast.everyone(), tick => {
+      cast.bob.talk(tick, 0b011, 100)
+      if tick == 10 { cast.sam.repatch(pat_id, talk: all_32, listen: 0b001) }
+      if tick == 20 { cast.sam.repatch(pat_id, talk: all_32, listen: 0) }
+      if tick == 30 { cast.sam.repatch(pat_id, talk: all_32, listen: all_32) }
     })
 
     expect heard[pat_id] == "0x2 200x8 50x10 0x10 200x10"
@@ -1192,21 +1177,23 @@ test "listening in doesn't get a producer a circuit that her own patch forbids" 
 
 test "a microphone whose count begins again is refused, and is heard once it has joined afresh" {
   with_server(file_with_waiting_guest(), () => {
-    var clients = join_everyone()
-    stuck = record(clients, 200, tick => {
-      ann = clients[ann_id]
-      frame = if tick < 100 { ann.frame(5000 + tick, 1, 7) } else { ann.frame(tick - 100, 1, 8) }
-      send(ann.device, frame)
+    var cast = join_everyone()
+    stuck = record(cast.everyone(), 200, tick => {
+      frame = if tick < 100 {
+        cast.ann.frame(5000 + tick, 1, 7)
+      } else {
+        cast.ann.frame(tick - 100, 1, 8)
+      }
+
+      send(cast.ann.device, frame)
     })
 
     expect runs_of(stuck[air_id].levels) == "0x2 7x100 0x98"
     expect stuck[ann_id].replies.map(reply => codec.hex(reply)) == List.filled(100, "544201ff09")
 
-    clients[ann_id] = join("ann")
-    afresh = record(clients, 110, tick => {
-      if tick < 100 {
-        send(clients[ann_id].device, clients[ann_id].frame(tick, 1, 8))
-      }
+    cast.ann = join("ann")
+    afresh = record(cast.everyone(), 110, tick => {
+      if tick < 100 { cast.ann.talk(tick, 1, 8) }
     })
 
     expect runs_of(afresh[air_id].levels) == "0x2 8x100 0x8" and afresh[ann_id].replies.is_empty()
@@ -1214,24 +1201,21 @@ test "a microphone whose count begins again is refused, and is heard once it has
 }
 
 test "a frame is refused from 100 below the highest of its own kind" {
-  with_server(file_with_waiting_guest(), () => {
-    clients = join_everyone()
-    pat = clients[pat_id]
-
+  with_cast(file_with_waiting_guest(), cast => {
     // Each has a frame, who hears it, and its refusal.
     cases: List<(List<u8>, u8?, u8?)> = [
-      (pat.frame(1000, 1, 7), air_id, none),
-      (pat.frame(901, 1, 7), none, none),
-      (pat.frame(900, 1, 7), none, 9),
-      (pat.private_frame(0, ann_id, 7), ann_id, none),
-      (pat.private_frame(5000, ann_id, 7), ann_id, none),
-      (pat.frame(1001, 1, 7), air_id, none),
-      (pat.private_frame(4900, ann_id, 7), none, 9),
-      (pat.private_frame(4900, gus_id, 7), none, 6),
+      (cast.pat.frame(1000, 1, 7), air_id, none),
+      (cast.pat.frame(901, 1, 7), none, none),
+      (cast.pat.frame(900, 1, 7), none, 9),
+      (cast.pat.private_frame(0, ann_id, 7), ann_id, none),
+      (cast.pat.private_frame(5000, ann_id, 7), ann_id, none),
+      (cast.pat.frame(1001, 1, 7), air_id, none),
+      (cast.pat.private_frame(4900, ann_id, 7), none, 9),
+      (cast.pat.private_frame(4900, gus_id, 7), none, 6),
     ]
     for (frame, listener, code) in cases {
-      recordings = record(clients, 20, tick => {
-        if tick == 0 { send(pat.device, frame) }
+      recordings = record(cast.everyone(), 20, tick => {
+        if tick == 0 { send(cast.pat.device, frame) }
       })
 
       expect recordings[pat_id].replies == [code].filter_map(given => refusal(try given))
@@ -1243,14 +1227,13 @@ test "a frame is refused from 100 below the highest of its own kind" {
 }
 
 test "a frame that's far behind keeps its session alive" {
-  with_server(() => {
-    [_, _, _, _, pat, _] = join_everyone() else panic("six have joined")
-    send(pat.device, pat.frame(1 << 56, 1, 7))
+  with_cast(cast => {
+    cast.pat.talk(1 << 56, 1, 7)
     for _ in 0..3 {
       wait(3s)
-      pat.skip_mixes()
-      expect exchange(new_device(), pat.frame(0, 1, 7)) == refusal(4)
-      expect exchange(pat.device, pat.frame(0, 1, 7)) == refusal(9)
+      cast.pat.skip_mixes()
+      expect exchange(new_device(), cast.pat.frame(0, 1, 7)) == refusal(4)
+      expect exchange(cast.pat.device, cast.pat.frame(0, 1, 7)) == refusal(9)
     }
   })
 }
@@ -1259,20 +1242,16 @@ test "a frame that's far behind keeps its session alive" {
 fn rising(count: Size) -> List<i16> { List.filled_by(count, i => i16(i + 1)) }
 
 test "a cue that's sent to two hosts reaches the first, and is refused for the second" {
-  with_server(file_with_waiting_guest(), () => {
-    clients = join_everyone()
-    [_, _, bob, gus, pat, _] = clients else panic("six have joined")
-    expect bob.subscribe(0, [0, 0, 100]) == subscribed(0)
-    recordings = record(clients, 110, tick => {
-      send(gus.device, gus.frame(tick, 0b100, 400))  // This shows whether Bob is ducked.
+  with_cast(file_with_waiting_guest(), cast => {
+    expect cast.bob.subscribe(0, [0, 0, 100]) == subscribed(0)
+    recordings = record(cast.everyone(), 110, tick => {
+      cast.gus.talk(tick, 0b100, 400)  // This shows whether Bob is ducked.
       if tick < 100 {
-        for host in [ann_id, ann_id, bob_id] {
-          send(pat.device, pat.private_frame(tick, host, i16(tick + 1)))
-        }
+        for host in [ann_id, ann_id, bob_id] { cast.pat.talk_privately(tick, host, i16(tick + 1)) }
       }
 
       // Frame 99 has just played.
-      if tick == 102 { send(pat.device, pat.private_frame(99, bob_id, 100)) }
+      if tick == 102 { cast.pat.talk_privately(99, bob_id, 100) }
     })
 
     expect recordings[ann_id].levels == [0, 0] + rising(100) + [0; 8]
@@ -1283,32 +1262,28 @@ test "a cue that's sent to two hosts reaches the first, and is refused for the s
 }
 
 test "a cue for a second host is refused after 4 and 6, and keeps its session alive" {
-  with_server(() => {
-    clients = join_everyone()
-    pat = clients[pat_id]
-    start_on_next_tick(clients)
-    _ = pat.next_mix(pat.private_frame(0, ann_id, 7))
-    expect exchange(new_device(), pat.private_frame(0, bob_id, 7)) == refusal(4)
-    expect exchange(pat.device, pat.private_frame(0, gus_id, 7)) == refusal(6)
-    _ = pat.next_mix()
-    pat.skip_mixes()
-    expect exchange(pat.device, pat.private_frame(0, bob_id, 7)) == refusal(10)
+  with_cast(cast => {
+    start_on_next_tick(cast.everyone())
+    _ = cast.pat.next_mix(cast.pat.private_frame(0, ann_id, 7))
+    expect exchange(new_device(), cast.pat.private_frame(0, bob_id, 7)) == refusal(4)
+    expect exchange(cast.pat.device, cast.pat.private_frame(0, gus_id, 7)) == refusal(6)
+    _ = cast.pat.next_mix()
+    cast.pat.skip_mixes()
+    expect exchange(cast.pat.device, cast.pat.private_frame(0, bob_id, 7)) == refusal(10)
 
     var mix_count = 0
-    while is_mix(receive(pat.device, 1s)) { mix_count += 1 }
+    while is_mix(receive(cast.pat.device, 1s)) { mix_count += 1 }
     expect mix_count == 500
   })
 }
 
 test "two producers who swap hosts are both heard whole, and aren't refused" {
-  with_server(file_with_waiting_guest(), () => {
-    clients = join_everyone()
-    [_, _, _, _, pat, sam] = clients else panic("six have joined")
-    recordings = record(clients, 30, tick => {
+  with_cast(file_with_waiting_guest(), cast => {
+    recordings = record(cast.everyone(), 30, tick => {
       if tick >= 20 { return }
       (pats_host, sams_host) = if tick < 10 { (ann_id, bob_id) } else { (bob_id, ann_id) }
-      send(pat.device, pat.private_frame(tick, pats_host, 10))
-      send(sam.device, sam.private_frame(tick, sams_host, 200))
+      cast.pat.talk_privately(tick, pats_host, 10)
+      cast.sam.talk_privately(tick, sams_host, 200)
     })
 
     expect runs_of(recordings[ann_id].levels) == "0x2 10x10 200x10 0x8"
@@ -1319,13 +1294,11 @@ test "two producers who swap hosts are both heard whole, and aren't refused" {
 
 test "a device that sends four frames at once is heard whole, even if its first four are late" {
   lateness = each(0, 2)
-  with_server(file_with_waiting_guest(), () => {
-    clients = join_everyone()
-    ann = clients[ann_id]
-    recordings = record(clients, lateness + 123, tick => {
+  with_cast(file_with_waiting_guest(), cast => {
+    recordings = record(cast.everyone(), lateness + 123, tick => {
       for number in 0..120 {
         arrives_after = if number < 4 { lateness } else { number / 4 * 4 }
-        if tick == arrives_after { send(ann.device, ann.frame(number, 1, i16(number + 1))) }
+        if tick == arrives_after { cast.ann.talk(number, 1, i16(number + 1)) }
       }
     })
 

@@ -4,7 +4,7 @@ import tasks
 import ./datagrams {
   hello, is_mix, packet, patch_fields, patch_reply, refusal, revision_in, steady, subscribed,
 }
-import ./stage { token_of }
+import ./stage { studio_file, token_of, with_server }
 
 // Devices are plain sockets. A scene's `write_bytes` takes 10 ms, so it would fall behind the
 // mixes.
@@ -60,13 +60,18 @@ pub fn join_and_subscribe(name: Str, first_volumes: [u8]) -> Client {
   client
 }
 
-pub fn join_everyone() -> List<Client> {
-  ["air", "ann", "bob", "gus", "pat", "sam"].map(name => join(name))
+pub fn Client.id(self) -> u8 { @session[0] }
+
+// A datagram that has this client's session.
+pub fn Client.packet(self, kind: u8, body: [u8] = []) -> List<u8> {
+  packet(kind, concat([@session, body]))
 }
 
 pub fn Client.request(self, kind: u8, body: [u8] = []) -> List<u8> {
-  exchange(@device, packet(kind, concat([@session, body])))
+  exchange(@device, @packet(kind, body))
 }
+
+pub fn Client.keep_alive(self) { send(@device, @packet(0x03)) }
 
 pub fn Client.is_joined(self) -> Bool { accepts_session(@device, @session) }
 
@@ -94,11 +99,19 @@ pub fn Client.repatch(self, person: u8, talk: u32, listen: u32) {
 }
 
 pub fn Client.frame(self, number: Int, circuits: u32, level: i16) -> List<u8> {
-  packet(0x06, concat([@session, u64(number).be_bytes(), circuits.be_bytes(), steady(level)]))
+  @packet(0x06, concat([u64(number).be_bytes(), circuits.be_bytes(), steady(level)]))
 }
 
 pub fn Client.private_frame(self, number: Int, host: u8, level: i16) -> List<u8> {
-  packet(0x07, concat([@session, u64(number).be_bytes(), [host], steady(level)]))
+  @packet(0x07, concat([u64(number).be_bytes(), [host], steady(level)]))
+}
+
+pub fn Client.talk(self, number: Int, circuits: u32, level: i16) {
+  send(@device, @frame(number, circuits, level))
+}
+
+pub fn Client.talk_privately(self, number: Int, host: u8, level: i16) {
+  send(@device, @private_frame(number, host, level))
 }
 
 pub fn Client.skip_mixes(self) {
@@ -116,4 +129,26 @@ pub fn Client.tick_and_level(self, mix: [u8]) -> (Int, i16) {
   level = i16.wrap(mix.be16(29) else panic("the mix is too short"))
   expect mix[29..] == steady(level)
   (Int(mix.be64(21) else panic("the mix is too short")), level)
+}
+
+// The six people in the studio file, once they've joined.
+pub data Cast { air: Client, ann: Client, bob: Client, gus: Client, pat: Client, sam: Client }
+
+pub fn join_everyone() -> Cast {
+  Cast {
+    air: join("air"),
+    ann: join("ann"),
+    bob: join("bob"),
+    gus: join("gus"),
+    pat: join("pat"),
+    sam: join("sam"),
+  }
+}
+
+// These are in the order of their ids.
+pub fn Cast.everyone(self) -> List<read Client> { [@air, @ann, @bob, @gus, @pat, @sam] }
+
+// Starts the server, and has everyone join.
+pub fn with_cast(file: Str = studio_file, scenario: fn(Cast)) {
+  with_server(file, () => scenario(join_everyone()))
 }

@@ -21,7 +21,7 @@ pub fn file_with_waiting_guest() -> Text {
   studio_file.replace(`"gus"`, `"gus", "talk": [2], "listen": [0, 2]`)
 }
 
-pub fn file_with_patches() -> Text {
+pub fn file_with_guest_and_pat_off_air() -> Text {
   file_with_waiting_guest().replace(`"pat"`, `"pat", "talk": [1, 2]`)
 }
 
