@@ -9,45 +9,20 @@ import server/scenarios {
   checkpoint, kill, main_host, move_clock, run_command, send_sigterm, start, wait,
 }
 import ./testing/clients {
-  Client, accepts_session, exchange, join, join_and_subscribe, join_everyone, join_from,
+  Cast, Client, accepts_session, exchange, join, join_and_subscribe, join_everyone, join_from,
   join_request, new_device, receive, send, with_cast,
 }
 import ./testing/datagrams {
   all_32, hello, is_mix, packet, patch_fields, patch_reply, refusal, revision_in, subscribed,
 }
 import ./testing/people { air_id, ann_id, bob_id, gus_id, pat_id, sam_id }
+import ./testing/recording { record, rising, wait_for_tick }
 import ./testing/stage {
   file_with_guest_on_air, file_with_guest_and_pat_off_air, file_with_waiting_guest, studio_file,
   token_of, tokens_setting, with_server,
 }
 
 with scenarios
-
-// Sends one datagram on each tick while they last, and returns the levels of the next 40 mixes.
-fn Client.converse(self, datagrams: [List<u8>]) -> List<i16> {
-  List.filled_by(40, i => @next_mix(datagrams.get(i) else []).1)
-}
-
-type Part { client: read Client, datagrams: List<List<u8>> }
-
-fn Client.sends(self, take datagrams: List<List<u8>>) -> Part { Part { client: self, datagrams } }
-
-fn Client.listens(self) -> Part { @sends([]) }
-
-// Has all of the clients converse at once, starting on the same tick. Returns what each one heard,
-// in which "500x3" is three mixes at the level 500.
-fn rehearse(parts: [Part]) -> List<Text> {
-  parts[0].client.skip_mixes()
-  _ = parts[0].client.next_mix()
-  tasks.map(parts, part => {
-    part.client.skip_mixes()
-    runs_of(part.client.converse(part.datagrams))
-  })
-}
-
-fn runs_of(levels: [i16]) -> Text {
-  levels.chunks_by(level => level).map(run => "{run[0]}x{run.size}").join(" ")
-}
 
 test "a hello gets a cookie that's no larger than it" {
   with_server(() => {
@@ -268,194 +243,196 @@ test "everyone talks at once, and each hears only the others" {
     gus = join_and_subscribe("gus", [100])
     pat = join_and_subscribe("pat", [0, 200])
     heard = simulate(only: [], () => {
-      // The order of the clients varies, but not the tick that they start on.
+      // The order of the speakers varies, but not the tick that they start on.
       sim.set_max_delay(0s)
-      rehearse([
-        air.listens(),
-        ann.sends(List.filled_by(30, i => ann.frame(i, 0b11, 1000))),
-        bob.listens(),
-        gus.sends(List.filled_by(30, i => gus.frame(500 + i, 0b01, 200))),
-        pat.sends(List.filled_by(3, i => pat.private_frame(i, ann_id, 7000))),
-      ])
+      record([air, ann, bob, gus, pat], tick => {
+        _ = tasks.all(
+          () => if tick < 30 { ann.talk(tick, 0b11, 1000) },
+          () => if tick < 30 { gus.talk(500 + tick, 0b01, 200) },
+          () => if tick < 3 { pat.talk_privately(tick, ann_id, 7000) },
+        )
+      })
     })
 
-    expect heard[0] == "0x2 1200x30 0x8"
-    expect heard[1] == "0x2 7050x3 50x24 200x3 0x8"
-    expect heard[2] == "0x2 1100x30 0x8"
-    expect heard[3] == "0x2 1000x30 0x8"
-    expect heard[4] == "0x2 2000x30 0x8"
+    expect heard[air_id] == "0x2 1200x30 0x8"
+    expect heard[ann_id] == "0x2 7050x3 50x24 200x3 0x8"
+    expect heard[bob_id] == "0x2 1100x30 0x8"
+    expect heard[gus_id] == "0x2 1000x30 0x8"
+    expect heard[pat_id] == "0x2 2000x30 0x8"
   })
 }
 
 test "the broadcast carries the circuits that the studio file puts on air, and no others" {
-  (on_air, expected) = each(("[]", ""), ("[5]", "5"), ("[31, 1, 1]", "1 31"))
-  with_server(studio_file.replace("[0]", on_air), () => {
-    air = join("air")
-    gus = join("gus")
-    frames = List.filled_by(32, c => gus.frame(c, 1 << c, i16(1000 + c)))
-    air.skip_mixes()
-    levels = List.filled_by(40, i => {
-      if frames.get(i) is some(frame) { send(gus.device, frame) }
-      air.next_mix().1
+  (on_air, expected) =
+    each(("[]", "0x40"), ("[5]", "0x7 1005x1 0x32"), ("[31, 1, 1]", "0x3 1001x1 0x29 1031x1 0x6"))
+  with_cast(studio_file.replace("[0]", on_air), cast => {
+    heard = record(cast.everyone(), tick => {
+      if tick < 32 { cast.gus.talk(tick, 1 << tick, i16(1000 + tick)) }
     })
 
-    expect levels.filter(level => level != 0).map(level => "{level - 1000}").join(" ") == expected
+    expect heard[air_id] == expected
   })
 }
 
 test "private frames stay off the air when they're reordered with on-air ones" {
-  with_server(() => {
-    air = join("air")
-    ann = join("ann")
-    pat = join("pat")
-    private = pat.private_frame(1, ann_id, -9)
-    datagrams: List<List<u8>> = [pat.frame(0, 1, 10), pat.frame(2, 1, 12), private, private]
-    heard = rehearse([air.listens(), ann.listens(), pat.sends(datagrams)])
-    expect heard == ["0x2 10x1 0x1 12x1 0x35", "0x4 -9x1 0x35", "0x40"]
+  with_cast(cast => {
+    heard = record(cast.everyone(), tick => {
+      if tick == 0 { cast.pat.talk(0, 1, 10) }
+      if tick == 1 { cast.pat.talk(2, 1, 12) }
+      if tick is 2 | 3 { cast.pat.talk_privately(1, ann_id, -9) }
+    })
+
+    expect heard[air_id] == "0x2 10x1 0x1 12x1 0x35"
+    expect heard[ann_id] == "0x4 -9x1 0x35" and heard[pat_id] == "0x40"
   })
 }
 
-type Kind = on_air | for_ann
+// Pat's frames for the air or for Ann. Frame n has the level 100 * (n + 1).
+fn say_line(pat: Client, numbers: [Int]) {
+  for n in numbers { pat.talk(n, 1, i16(100 * (n + 1))) }
+}
 
-// Frames that Pat sends together, between one tick and the next.
-data Burst { after_tick: Int, kind: Kind, numbers: List<Int> }
+fn cue_ann(pat: Client, numbers: [Int]) {
+  for n in numbers { pat.talk_privately(n, ann_id, i16(100 * (n + 1))) }
+}
 
-// Returns the levels that the broadcast and Ann hear on ticks 1 to 40, up to their last sound.
-// Frame n has the level 100 * (n + 1).
-fn heard_on_air_and_by_ann(bursts: [Burst]) -> (Text, Text) {
-  var levels = List.filled(4, List<i16>())
-  with_server(() => {
-    air = join("air")
-    ann = join_and_subscribe("ann", [100])
-    bob = join_and_subscribe("bob", [100])
-    pat = join_and_subscribe("pat", [100])
-    clients: List<read Client> = [air, ann, bob, pat]
-    start_on_next_tick(clients)
-    for tick in 0..40 {
-      for burst in bursts.filter(burst => burst.after_tick == tick) {
-        for number in burst.numbers {
-          level = i16(100 * (number + 1))
-          send(pat.device, match burst.kind {
-            :on_air => pat.frame(number, 1, level)
-            :for_ann => pat.private_frame(number, ann_id, level)
-          })
-        }
-      }
-
-      for i, client in clients { levels[i].push(client.next_mix().1) }
+fn with_hosts_and_pat_subscribed(scenario: fn(Cast)) {
+  with_cast(cast => {
+    for id in [ann_id, bob_id, pat_id] {
+      expect cast.everyone()[id].subscribe(0, [100]) == subscribed(0)
     }
+
+    scenario(cast)
   })
-
-  [air, ann, bob, pat] = levels.map(up_to_last_sound) else panic("four have joined")
-  expect bob == air and pat == ""
-  (air, ann)
 }
 
-// Waits for a tick, and leaves none of the clients with a mix to read.
-fn start_on_next_tick(clients: [read Client]) {
-  clients[0].skip_mixes()
-  _ = clients[0].next_mix()
-  _ = tasks.map(clients, client => client.skip_mixes())
-}
-
-fn up_to_last_sound(levels: [i16]) -> Text {
-  last = levels.find_last_where(level => level != 0) else return ""
-  levels[..=last].map(level => "{level}").join(" ")
+// Bob has to hear just what's on air, and Pat nothing.
+fn expect_heard(heard: Map<u8, Text>, on_air: Str, by_ann: Str) {
+  expect heard[air_id] == on_air and heard[ann_id] == by_ann
+  expect heard[bob_id] == on_air and heard[pat_id] == "0x40"
 }
 
 test "a line on air and then a cue are both heard whole when they arrive together" {
-  (air, ann) = heard_on_air_and_by_ann([
-    Burst { after_tick: 0, kind: :on_air, numbers: [0, 1, 2, 3] },
-    Burst { after_tick: 0, kind: :for_ann, numbers: [4, 5, 6, 7] },
-  ])
-  expect air == "0 0 100 200 300 400" and ann == "0 0 525 650 775 900"
+  with_hosts_and_pat_subscribed(cast => {
+    heard = record(cast.everyone(), tick => if tick == 0 {
+      say_line(cast.pat, [0, 1, 2, 3])
+      cue_ann(cast.pat, [4, 5, 6, 7])
+    })
+
+    expect_heard(
+      heard,
+      on_air: "0x2 100x1 200x1 300x1 400x1 0x34",
+      by_ann: "0x2 525x1 650x1 775x1 900x1 0x34",
+    )
+  })
 }
 
 test "a cue doesn't move a later frame on air to another tick" {
-  (air, ann) = heard_on_air_and_by_ann([
-    Burst { after_tick: 0, kind: :for_ann, numbers: [0] },
-    Burst { after_tick: 3, kind: :on_air, numbers: [1] },
-  ])
-  expect air == "0 0 0 0 0 200" and ann == "0 0 100 0 0 50"
+  with_hosts_and_pat_subscribed(cast => {
+    heard = record(cast.everyone(), tick => {
+      if tick == 0 { cue_ann(cast.pat, [0]) }
+      if tick == 3 { say_line(cast.pat, [1]) }
+    })
+
+    expect_heard(heard, on_air: "0x5 200x1 0x34", by_ann: "0x2 100x1 0x2 50x1 0x34")
+  })
 }
 
 test "a cue and then a line on air are both heard whole when they arrive together" {
-  (air, ann) = heard_on_air_and_by_ann([
-    Burst { after_tick: 0, kind: :for_ann, numbers: [0, 1, 2, 3] },
-    Burst { after_tick: 0, kind: :on_air, numbers: [4, 5, 6, 7] },
-  ])
-  expect air == "0 0 500 600 700 800" and ann == "0 0 225 350 475 600"
+  with_hosts_and_pat_subscribed(cast => {
+    heard = record(cast.everyone(), tick => if tick == 0 {
+      cue_ann(cast.pat, [0, 1, 2, 3])
+      say_line(cast.pat, [4, 5, 6, 7])
+    })
+
+    expect_heard(
+      heard,
+      on_air: "0x2 500x1 600x1 700x1 800x1 0x34",
+      by_ann: "0x2 225x1 350x1 475x1 600x1 0x34",
+    )
+  })
 }
 
 test "a cue in the middle of a steady line is heard in its place" {
-  (air, ann) = heard_on_air_and_by_ann(List.filled_by(6, n => {
-    Burst { after_tick: n, kind: if n is 2 | 3 { :for_ann } else { :on_air }, numbers: [n] }
-  }))
+  with_hosts_and_pat_subscribed(cast => {
+    heard = record(cast.everyone(), tick => {
+      if tick is 0 | 1 | 4 | 5 { say_line(cast.pat, [tick]) }
+      if tick is 2 | 3 { cue_ann(cast.pat, [tick]) }
+    })
 
-  expect air == "0 0 100 200 0 0 500 600" and ann == "0 0 100 200 300 400 125 150"
+    expect_heard(
+      heard,
+      on_air: "0x2 100x1 200x1 0x2 500x1 600x1 0x32",
+      by_ann: "0x2 100x1 200x1 300x1 400x1 125x1 150x1 0x32",
+    )
+  })
 }
 
 test "a number that a cue has used is still new on air, and each plays once" {
-  cue = Burst { after_tick: 0, kind: :for_ann, numbers: [0] }
-  line = Burst { after_tick: 0, kind: :on_air, numbers: [0] }
-  (air, ann) = heard_on_air_and_by_ann([cue, line, cue, line])
-  expect air == "0 0 100" and ann == "0 0 125"
+  with_hosts_and_pat_subscribed(cast => {
+    heard = record(cast.everyone(), tick => if tick == 0 {
+      for _ in 0..2 {
+        cue_ann(cast.pat, [0])
+        say_line(cast.pat, [0])
+      }
+    })
+
+    expect_heard(heard, on_air: "0x2 100x1 0x37", by_ann: "0x2 125x1 0x37")
+  })
 }
 
-// Sends one datagram at a time, and returns all that comes back, without the random session.
-// A patch's revision is counted from `first_revision`.
-fn Client.transcript(self, datagrams: [List<u8>], first_revision: u64) -> List<List<u8>> {
-  var received = List<List<u8>>()
-  for datagram in datagrams {
-    send(@device, datagram)
-    loop {
-      reply = receive(@device, 1s)
-      expect not reply.is_empty()
-      received.push(
-        if reply.starts_with(packet(0x85, [])) {
-          concat([reply[..5], (revision_in(reply) - first_revision).be_bytes(), reply[13..]])
-        } else {
-          reply.replace(@session, "")
-        }
-      )
+type Transcript = List<List<u8>>
 
-      if is_mix(reply) { break }
+// Reads all that a client has been sent, and takes out what's random. That's the session, and where
+// a patch's revisions began.
+fn transcript(client: Client, first_revision: u64) -> Transcript {
+  var received: Transcript = []
+  loop {
+    datagram = receive(client.device, 1ms)
+    if datagram.is_empty() { break }
+    if datagram.starts_with(packet(0x85, [])) {
+      revision = revision_in(datagram) - first_revision
+      received.push(concat([datagram[..5], revision.be_bytes(), datagram[13..]]))
+    } else {
+      received.push(datagram.replace(client.session, ""))
     }
   }
 
+  expect received.count(datagram => is_mix(datagram)) >= 40
   received
 }
 
-// Every kind of request in turn, including some that are refused.
-fn Client.probes(self, first_revision: u64) -> List<List<u8>> {
-  List.filled_by(30, i => match i % 6 {
-    0 => @frame(i, 1, 100)
-    1 => @private_frame(i, u8(i / 6), 100)
-    2 => packet(0x05, concat([@session, u64(i).be_bytes(), [200; 32]]))
-    3 => packet(0x08, concat([@session, patch_fields(u8(i / 6), first_revision + 1, 0, 0)]))
-    4 => packet(0x09, concat([@session, [u8(i / 6)]]))
-    else => packet(0x03, concat([[u8(i / 6)], @session[1..]]))
-  })
+// As `turn` goes up, this is each kind of request in turn, including some that are refused.
+fn probe(client: Client, turn: Int, first_revision: u64) -> List<u8> {
+  person = u8(turn / 6)
+  match turn % 6 {
+    0 => client.frame(turn, 1, 100)
+    1 => client.private_frame(turn, person, 100)
+    2 => client.packet(0x05, concat([u64(turn).be_bytes(), [200; 32]]))
+    3 => client.packet(0x08, patch_fields(person, first_revision + 1, 0, 0))
+    4 => client.packet(0x09, [person])
+    else => packet(0x03, concat([[person], client.session[1..]]))
+  }
 }
 
 // What the others are sent while Pat talks privately to Ann, or while she says nothing.
-fn sent_to_outsiders(has_talkback: Bool) -> List<List<List<u8>>> {
-  var transcripts = List<List<List<u8>>>()
+fn sent_to_outsiders(has_talkback: Bool) -> List<Transcript> {
+  var transcripts = List<Transcript>()
   with_server(() => {
-    clients = ["ann", "pat", "air", "bob", "gus"].map(name => join(name))
-    [ann, pat, ..] = clients else panic("five have joined")
-    talkback = List.filled_by(30, i => {
-      if has_talkback { pat.private_frame(i, ann_id, 7000) } else { packet(0x03, pat.session) }
+    ann = join("ann")
+    pat = join("pat")
+    outsiders = ["air", "bob", "gus"].map(name => join(name))
+    first_revision = pat.revision_of(ann_id)
+    heard = record([ann, pat], tick => if tick < 30 {
+      for outsider in outsiders { send(outsider.device, probe(outsider, tick, first_revision)) }
+      if has_talkback { pat.talk_privately(tick, ann_id, 7000) } else { pat.keep_alive() }
     })
 
-    first_revision = pat.revision_of(ann_id)
-    var parts = clients[2..].map(outsider => outsider.sends(outsider.probes(first_revision)))
-    parts.push(pat.sends(talkback))
-    transcripts = tasks.map(parts, part => part.client.transcript(part.datagrams, first_revision))
-    expect ann.converse([]).has(7000) == has_talkback
+    expect heard[ann_id] == if has_talkback { "0x2 7000x30 0x8" } else { "0x40" }
+    transcripts = outsiders.map(outsider => transcript(outsider, first_revision))
   })
 
-  copy transcripts[..3]
+  transcripts
 }
 
 test "nobody else can tell from any datagram that a host is being talked to" {
@@ -463,16 +440,13 @@ test "nobody else can tell from any datagram that a host is being talked to" {
 }
 
 test "a missing frame is silence for that voice alone, and loud voices are clamped" {
-  with_server(() => {
-    air = join("air")
-    ann = join("ann")
-    gus = join("gus")
-    heard = rehearse([
-      air.listens(),
-      ann.sends(List.filled_by(3, i => ann.frame(i, 1, 30_000))),
-      gus.sends([gus.frame(0, 1, 20_000), [], gus.frame(2, 1, 20_000)]),
-    ])
-    expect heard[0] == "0x2 32767x1 30000x1 32767x1 0x35"
+  with_cast(cast => {
+    heard = record(cast.everyone(), tick => {
+      if tick < 3 { cast.ann.talk(tick, 1, 30_000) }
+      if tick is 0 | 2 { cast.gus.talk(tick, 1, 20_000) }
+    })
+
+    expect heard[air_id] == "0x2 32767x1 30000x1 32767x1 0x35"
   })
 }
 
@@ -483,7 +457,8 @@ test "a subscription that was overtaken doesn't undo a later one" {
     expect ann.subscribe(2, concat([List.filled(31, u8(0)), [50]])) == subscribed(2)
     expect ann.subscribe(1, [100; 32]) == subscribed(2)
     expect ann.subscribe(3, [201]).is_empty()
-    expect rehearse([ann.listens(), gus.sends([gus.frame(0, 1 << 31, 80)])])[0] == "0x2 40x1 0x37"
+    heard = record([ann, gus], tick => if tick == 0 { gus.talk(0, 1 << 31, 80) })
+    expect heard[ann_id] == "0x2 40x1 0x37"
   })
 }
 
@@ -505,13 +480,12 @@ test "only a producer talks privately, only to a host who's there, and the broad
 test "ticks catch up after a short stall, and are skipped after a long one" {
   with_server(() => {
     air = join("air")
-    air.skip_mixes()
-    (first, _) = air.next_mix()
+    first = wait_for_tick([air])
     main_host().pause(45ms)
-    for later in 1..=10 { expect air.next_mix().0 == first + later }
+    for later in 1..=10 { expect air.next_tick() == first + later }
 
     main_host().pause(1s)
-    expect air.next_mix().0 == first + 110
+    expect air.next_tick() == first + 110
   })
 }
 
@@ -520,47 +494,44 @@ test "every frame that arrives while the server is late is heard on its tick" {
 
   // With `early` frames sent ahead, Ann's voice is already that much further behind.
   early = each(0, 5)
-  with_server(() => {
-    air = join("air")
-    ann = join("ann")
-    gus = join("gus")
-    air.skip_mixes()
-    _ = air.next_mix()
-    _ = tasks.sleep(1ms)
-    _ = tasks.all(
-      () => for number in 1..=20 {
-        // Each frame has to queue behind other requests. A simulated socket holds 256 in all.
-        for _ in 0..40 { gus.keep_alive() }
-        ann.talk(number, 1, i16(number))
-        if number > early { _ = tasks.sleep(10ms) }
-      },
-      () => {
-        _ = tasks.sleep(58ms)  // This ends 1 ms before a tick.
-        main_host().pause(stall)
-      },
-    )
-    expect air.converse([])[2..22] == List.filled_by(20, i => i16(i + 1))
+  with_cast(cast => {
+    heard = record([cast.air], tick => if tick == 0 {
+      _ = tasks.sleep(1ms)
+      _ = tasks.all(
+        () => for number in 1..=20 {
+          // Each frame has to queue behind other requests. A simulated socket holds 256 in all.
+          for _ in 0..40 { cast.gus.keep_alive() }
+          cast.ann.talk(number, 1, i16(number))
+          if number > early { _ = tasks.sleep(10ms) }
+        },
+        () => {
+          _ = tasks.sleep(58ms)  // This ends 1 ms before a tick.
+          main_host().pause(stall)
+        },
+      )
+    })
+
+    expect heard[air_id] == "0x2 {rising(20)} 0x18"
   })
 }
 
 test "a voice that starts while the server is late is heard with no gap" {
-  with_server(() => {
-    air = join("air")
-    ann = join("ann")
-    air.skip_mixes()
-    _ = air.next_mix()
-    _ = tasks.sleep(1ms)
-    _ = tasks.all(
-      () => main_host().pause(55ms),
-      () => {
-        _ = tasks.sleep(51ms)  // Five ticks are overdue by now.
-        for number in 1..=5 {
-          ann.talk(number, 1, i16(number))
-          _ = tasks.sleep(10ms)
-        }
-      },
-    )
-    expect air.converse([])[..13] == [0, 0, 0, 0, 0, 0, 0, 1, 2, 3, 4, 5, 0]
+  with_cast(cast => {
+    heard = record([cast.air], tick => if tick == 0 {
+      _ = tasks.sleep(1ms)
+      _ = tasks.all(
+        () => main_host().pause(55ms),
+        () => {
+          _ = tasks.sleep(51ms)  // Five ticks are overdue by now.
+          for number in 1..=5 {
+            cast.ann.talk(number, 1, i16(number))
+            _ = tasks.sleep(10ms)
+          }
+        },
+      )
+    })
+
+    expect heard[air_id] == "0x7 {rising(5)} 0x28"
   })
 }
 
@@ -574,25 +545,25 @@ test "wherever a short stall falls, a voice is heard whole, and at most a tick l
   with_server(() => {
     air = join("air")
     ann = join("ann")
-    air.skip_mixes()
-    _ = air.next_mix()
-    _ = tasks.sleep(500us)  // So no frame arrives just as a tick is due.
-    _ = tasks.all(
-      () => {
-        _ = tasks.sleep(9ms)
-        main_host().pause(stall * 1ms)
-      },
-      () => tasks.map_index(12, i => {
-        jitter = if has_jitter and i == 9 { 19ms } else { 0ms }
-        _ = tasks.sleep(starts_after * 1ms + i * 10ms + jitter)
-        ann.talk(i, 1, i16(i + 1))
-      }),
-    )
+    heard = record([air], tick => if tick == 0 {
+      _ = tasks.sleep(500us)  // So no frame arrives just as a tick is due.
+      _ = tasks.all(
+        () => {
+          _ = tasks.sleep(9ms)
+          main_host().pause(stall * 1ms)
+        },
+        () => tasks.map_index(12, i => {
+          jitter = if has_jitter and i == 9 { 19ms } else { 0ms }
+          _ = tasks.sleep(starts_after * 1ms + i * 10ms + jitter)
+          ann.talk(i, 1, i16(i + 1))
+        }),
+      )
+    })
 
-    levels = air.converse([])
-    first = levels.find(1) else panic("the first frame wasn't heard")
-    expect 2 <= first - starts_after / 10 <= 3
-    expect levels[first..first + 12] == List.filled_by(12, i => i16(i + 1))
+    silent_ticks = starts_after / 10 + 2
+    on_time = "0x{silent_ticks} {rising(12)} 0x{28 - silent_ticks}"
+    a_tick_later = "0x{silent_ticks + 1} {rising(12)} 0x{27 - silent_ticks}"
+    expect heard[air_id] == on_time or heard[air_id] == a_tick_later
   })
 }
 
@@ -618,17 +589,17 @@ test "a mix that the socket has no room for is given up within 10 ms" with Udp =
   with_server(() => {
     ann = join("ann")
     bob = join("bob")
-    while ann.next_mix().0 < 99 {}
+    while ann.next_tick() < 99 {}
     tick_99_at = Clock.monotonic()
     bob.skip_mixes()
 
     // Bob's mix is sent after Ann's, so it waits for as long as hers does.
     for tick in 100..=200 {
-      expect bob.next_mix().0 == tick
+      expect bob.next_tick() == tick
       expect Clock.monotonic() <= tick_99_at + (tick - 99) * 10ms + 10ms
     }
 
-    expect ann.next_mix().0 == 200
+    expect ann.next_tick() == 200
   })
 }
 
@@ -641,9 +612,7 @@ test "mixes stop after five seconds with no request, and keep-alives prevent tha
       air.keep_alive()
     }
 
-    var mix_count = 0
-    while is_mix(receive(air.device, 1s)) { mix_count += 1 }
-    expect mix_count == 500 and not air.is_joined()
+    expect air.count_mixes_until_they_stop() == 500 and not air.is_joined()
   })
 }
 
@@ -657,7 +626,8 @@ test "after a crash, a client is told to join again, and can number its frames f
 
     air = join("air")
     ann = join("ann")
-    expect rehearse([air.listens(), ann.sends([ann.frame(0, 1, 7)])])[0] == "0x2 7x1 0x37"
+    heard = record([air, ann], tick => if tick == 0 { ann.talk(0, 1, 7) })
+    expect heard[air_id] == "0x2 7x1 0x37"
   })
 }
 
@@ -678,14 +648,14 @@ test "the studio file keeps a guest and a producer off the air, and the guest fr
   with_cast(file_with_guest_and_pat_off_air(), cast => {
     expect cast.ann.subscribe(0, [100; 3]) == subscribed(0)
     expect cast.gus.subscribe(0, [100; 3]) == subscribed(0)
-    heard = rehearse([
-      cast.air.listens(),
-      cast.gus.sends([cast.gus.frame(0, 0b101, 100)]),
-      cast.ann.listens(),
-      cast.bob.sends([cast.bob.frame(0, 0b001, 10)]),
-      cast.pat.sends([cast.pat.frame(0, 0b011, 1000)]),
-    ])
-    expect heard[..3] == ["0x2 10x1 0x37", "0x2 10x1 0x37", "0x2 1110x1 0x37"]
+    heard = record(cast.everyone(), tick => if tick == 0 {
+      cast.gus.talk(0, 0b101, 100)
+      cast.bob.talk(0, 0b001, 10)
+      cast.pat.talk(0, 0b011, 1000)
+    })
+
+    expect heard[air_id] == "0x2 10x1 0x37" and heard[gus_id] == "0x2 10x1 0x37"
+    expect heard[ann_id] == "0x2 1110x1 0x37"
   })
 }
 
@@ -693,46 +663,19 @@ test "an empty list in the studio file allows no circuits" {
   with_server(studio_file.replace(`"gus"`, `"gus", "talk": [], "listen": []`), () => {
     ann = join_and_subscribe("ann", [100; 32])
     gus = join_and_subscribe("gus", [100; 32])
-    heard =
-      rehearse([ann.sends([ann.frame(0, all_32, 10)]), gus.sends([gus.frame(0, all_32, 100)])])
-    expect heard == ["0x40", "0x40"]
+    heard = record([ann, gus], tick => if tick == 0 {
+      ann.talk(0, all_32, 10)
+      gus.talk(0, all_32, 100)
+    })
+
+    expect heard[ann_id] == "0x40" and heard[gus_id] == "0x40"
   })
-}
-
-// The levels of a client's mixes, and every other datagram that it was sent.
-data Recording { levels: List<i16> = [], replies: List<List<u8>> = [] }
-
-// Calls `after_tick` with 0, 1 and so on, and records each client up to the tick after each call.
-fn record(clients: [read Client], ticks: Int, after_tick: fn(Int)) -> List<Recording> {
-  var recordings = List.filled(clients.size, Recording {})
-  start_on_next_tick(clients)
-  for tick in 0..ticks {
-    after_tick(tick)
-    for i, client in clients {
-      var datagram = receive(client.device, 10s)
-      while not is_mix(datagram) and not datagram.is_empty() {
-        recordings[i].replies.push(datagram)
-        datagram = receive(client.device, 10s)
-      }
-
-      recordings[i].levels.push(client.tick_and_level(datagram).1)
-    }
-  }
-
-  recordings
-}
-
-// Calls `after_tick` with 0 to 39, and returns what each client heard on ticks 1 to 40.
-fn perform(clients: [read Client], after_tick: fn(Int)) -> List<Text> {
-  recordings = record(clients, 40, after_tick)
-  expect recordings.all(recording => recording.replies.is_empty())
-  recordings.map(recording => runs_of(recording.levels))
 }
 
 test "a guest is on air from the frame after he's put on, until the tick after he's cut" {
   with_cast(file_with_guest_and_pat_off_air(), cast => {
     expect cast.pat.subscribe(0, [0, 0, 100]) == subscribed(0)
-    heard = perform(cast.everyone(), tick => {
+    heard = record(cast.everyone(), tick => {
       if tick <= 9 { cast.gus.talk(tick, 0b101, i16(100 * (tick + 1))) }
 
       if tick == 1 { cast.pat.repatch(gus_id, talk: 0b101, listen: 0b101) }
@@ -746,7 +689,7 @@ test "a guest is on air from the frame after he's put on, until the tick after h
 
 test "a frame with no circuit left still sets the timing, and its repeat isn't heard" {
   with_cast(file_with_guest_and_pat_off_air(), cast => {
-    heard = perform(cast.everyone(), tick => {
+    heard = record(cast.everyone(), tick => {
       if tick == 0 {
         cast.gus.talk(0, 0b001, 100)
         cast.pat.repatch(gus_id, talk: 0b001, listen: 0b101)
@@ -763,7 +706,7 @@ test "a frame with no circuit left still sets the timing, and its repeat isn't h
 test "a subscribed volume counts on just the ticks when its circuit is allowed" {
   with_cast(file_with_guest_and_pat_off_air(), cast => {
     expect cast.gus.subscribe(0, [50, 200]) == subscribed(0)
-    heard = perform(cast.everyone(), tick => {
+    heard = record(cast.everyone(), tick => {
       cast.bob.talk(tick, 0b011, 100)
       if tick == 10 { cast.pat.repatch(gus_id, talk: 0b100, listen: 0b011) }
       if tick == 20 { cast.pat.repatch(gus_id, talk: 0b100, listen: 0) }
@@ -780,7 +723,7 @@ test "empty patches don't stop private talkback, or its ducking" {
     expect cast.ann.subscribe(0, [100]) == subscribed(0)
     cast.pat.repatch(ann_id, talk: 0, listen: 0)
     cast.pat.repatch(pat_id, talk: 0, listen: 0)
-    heard = perform(cast.everyone(), tick => {
+    heard = record(cast.everyone(), tick => {
       cast.bob.talk(tick, 0b001, 400)
       if tick == 10 { cast.pat.talk_privately(0, ann_id, 1000) }
       if tick == 20 { cast.pat.repatch(ann_id, talk: 0, listen: 0b001) }
@@ -823,8 +766,8 @@ test "a cut outlasts stale sets, leaving, timing out and rejoining, but not a re
     expect gus.get_patch(gus_id) == patch_reply(gus_id, first + 2, talk: 0, listen: 0b101)
     air = join("air")
     ann = join_and_subscribe("ann", [100; 32])
-    heard = rehearse([air.listens(), ann.listens(), gus.sends([gus.frame(0, all_32, 100)])])
-    expect heard == ["0x40", "0x40", "0x40"]
+    heard = record([air, ann, gus], tick => if tick == 0 { gus.talk(0, all_32, 100) })
+    expect heard.values() == ["0x40", "0x40", "0x40"]
 
     kill()
     start([])
@@ -838,7 +781,7 @@ test "a set from before a restart doesn't undo a later cut" {
   with_server(file_with_waiting_guest(), () => {
     earlier = join_everyone()
     r = earlier.pat.revision_of(gus_id)
-    heard_earlier = perform(earlier.everyone(), tick => {
+    heard_earlier = record(earlier.everyone(), tick => {
       earlier.gus.talk(tick, 0b101, 100)
       if tick == 0 { earlier.pat.repatch(gus_id, talk: 0b101, listen: 0b101) }
       if tick == 10 { earlier.pat.repatch(gus_id, talk: 0b100, listen: 0b101) }
@@ -852,7 +795,7 @@ test "a set from before a restart doesn't undo a later cut" {
     s = cast.sam.revision_of(gus_id)
     expect cast.sam.get_patch(gus_id) == patch_reply(gus_id, s, talk: 0b100, listen: 0b101)
     cut = patch_reply(gus_id, s + 2, talk: 0b100, listen: 0b101)
-    heard = perform(cast.everyone(), tick => {
+    heard = record(cast.everyone(), tick => {
       cast.gus.talk(tick, 0b101, 100)
       if tick == 0 { cast.sam.repatch(gus_id, talk: 0b101, listen: 0b101) }
       if tick == 10 { cast.sam.repatch(gus_id, talk: 0b100, listen: 0b101) }
@@ -988,7 +931,7 @@ test "a producer hears a host's mix from the tick after she listens in, until sh
   with_cast(file_with_guest_on_air(), cast => {
     expect cast.ann.subscribe(0, [50, 0, 200]) == subscribed(0)
     expect cast.pat.subscribe(1, [100, 100]) == subscribed(1)
-    heard = perform(cast.everyone(), tick => {
+    heard = record(cast.everyone(), tick => {
       cast.ann.talk(tick, 0b001, 7)
       cast.bob.talk(tick, 0b001, 100)
       cast.sam.talk(tick, 0b010, 1000)
@@ -1011,7 +954,7 @@ test "listening in follows a guest's patch and subscribes as they change" {
   with_cast(file_with_guest_on_air(), cast => {
     expect cast.gus.subscribe(0, [50, 200]) == subscribed(0)
     expect cast.pat.listen_in(0, gus_id) == subscribed(0)
-    heard = perform(cast.everyone(), tick => {
+    heard = record(cast.everyone(), tick => {
       cast.bob.talk(tick, 0b011, 100)
       if tick == 10 { cast.pat.repatch(gus_id, talk: 0b101, listen: 0b011) }
       if tick == 20 { expect cast.gus.subscribe(1, [30]) == subscribed(1) }
@@ -1028,21 +971,17 @@ test "listening in is silent while the guest has no session, and follows each on
     pat = join_and_subscribe("pat", [100])
     expect pat.listen_in(1, gus_id) == subscribed(1)
 
-    var gus: Client? = none, levels = List<i16>()
-    first_tick = pat.next_mix().0 + 1
-    for tick in 0..540 {
+    var gus: Client? = none
+    heard = record([pat], ticks: 540, tick => {
       bob.talk(tick, 0b001, 100)
       if tick == 10 { gus = join_and_subscribe("gus", [50]) }
-      if tick == 20 and gus is some(leaver) { send(leaver.device, packet(0x04, leaver.session)) }
+      if tick == 20 and gus is some(leaver) { leaver.leave() }
       if tick == 30 { gus = join_and_subscribe("gus", [200]) }
-
-      (number, level) = pat.next_mix(packet(0x03, pat.session))
-      expect number == first_tick + tick
-      levels.push(level)
-    }
+      pat.keep_alive()
+    })
 
     // His last request comes at the instant of tick 30, so he has just timed out on tick 530.
-    expect runs_of(levels) == "0x10 50x10 0x10 200x499 0x11"
+    expect heard[pat_id] == "0x10 50x10 0x10 200x499 0x11"
   })
 }
 
@@ -1056,19 +995,19 @@ test "listening in and subscribing share a revision, and a new session starts wi
     expect pat.listen_in(6, gus_id) == subscribed(6)
     expect pat.listen_in(5, ann_id) == subscribed(6)
     expect pat.subscribe(6, [100]) == subscribed(6)
-    heard =
-      rehearse([pat.listens(), ann.listens(), gus.listens(), bob.sends([bob.frame(0, 1, 100)])])
-    expect heard[..3] == ["0x2 200x1 0x37", "0x2 50x1 0x37", "0x2 200x1 0x37"]
+    heard = record([pat, ann, gus, bob], tick => if tick == 0 { bob.talk(0, 1, 100) })
+    expect heard[pat_id] == "0x2 200x1 0x37" and heard[gus_id] == "0x2 200x1 0x37"
+    expect heard[ann_id] == "0x2 50x1 0x37"
 
     rejoined = join("pat")
-    heard_afresh = perform([rejoined], tick => {
+    heard_afresh = record([rejoined], tick => {
       bob.talk(100 + tick, 0b001, 100)
       if tick == 10 { expect rejoined.listen_in(0, ann_id) == subscribed(0) }
       if tick == 20 { expect rejoined.subscribe(1, [100]) == subscribed(1) }
       if tick == 30 { expect rejoined.listen_in(1, gus_id) == subscribed(1) }
     })
 
-    expect heard_afresh == ["0x10 50x10 100x20"]
+    expect heard_afresh[pat_id] == "0x10 50x10 100x20"
   })
 }
 
@@ -1081,7 +1020,7 @@ test "two producers listen in on one host at once, and each stops by herself" {
     })
 
     expect replies == [subscribed(0), subscribed(0)]
-    heard = perform(cast.everyone(), tick => {
+    heard = record(cast.everyone(), tick => {
       cast.bob.talk(tick, 0b001, 10_000)
       cast.gus.talk(tick, 0b001, 10_000)
       if tick == 10 { expect cast.sam.subscribe(1, [10]) == subscribed(1) }
@@ -1125,8 +1064,8 @@ test "a listen in is refused whatever its revision, and the producer hears what 
     expect cast.ann.listen_in(revision, bob_id) == refusal(5)
     expect cast.pat.listen_in(revision, sam_id) == refusal(8)
     expect cast.pat.subscribe(0, [100]) == subscribed(5)
-    expect rehearse([cast.pat.listens(), cast.bob.sends([cast.bob.frame(0, 1, 100)])])[0]
-      == "0x2 50x1 0x37"
+    heard = record(cast.everyone(), tick => if tick == 0 { cast.bob.talk(0, 1, 100) })
+    expect heard[pat_id] == "0x2 50x1 0x37"
   })
 }
 
@@ -1134,12 +1073,12 @@ test "a producer who listens in doesn't hear her own voice, though the host does
   with_cast(cast => {
     expect cast.ann.subscribe(0, [100]) == subscribed(0)
     expect cast.pat.listen_in(0, ann_id) == subscribed(0)
-    heard = rehearse([
-      cast.ann.listens(),
-      cast.pat.sends([cast.pat.frame(0, 1, 1000)]),
-      cast.bob.sends([cast.bob.frame(0, 1, 100)]),
-    ])
-    expect heard[..2] == ["0x2 1100x1 0x37", "0x2 100x1 0x37"]
+    heard = record(cast.everyone(), tick => if tick == 0 {
+      cast.pat.talk(0, 1, 1000)
+      cast.bob.talk(0, 1, 100)
+    })
+
+    expect heard[ann_id] == "0x2 1100x1 0x37" and heard[pat_id] == "0x2 100x1 0x37"
   })
 }
 
@@ -1149,7 +1088,7 @@ test "a producer who listens in hears neither a cue for the host nor its ducking
     speaker = cast.everyone()[speaker_id]
     expect cast.ann.subscribe(0, [100]) == subscribed(0)
     expect cast.pat.listen_in(0, ann_id) == subscribed(0)
-    heard = perform(cast.everyone(), tick => {
+    heard = record(cast.everyone(), tick => {
       cast.bob.talk(tick, 0b001, 400)
       if tick == 10 { speaker.talk_privately(0, ann_id, 1000) }
     })
@@ -1163,7 +1102,7 @@ test "listening in doesn't get a producer a circuit that her own patch forbids" 
   with_cast(cast => {
     expect cast.ann.subscribe(0, [50, 200]) == subscribed(0)
     expect cast.pat.listen_in(0, ann_id) == subscribed(0)
-    heard = perform(cast.everyone(), tick => {
+    heard = record(cast.everyone(), tick => {
       cast.bob.talk(tick, 0b011, 100)
       if tick == 10 { cast.sam.repatch(pat_id, talk: all_32, listen: 0b001) }
       if tick == 20 { cast.sam.repatch(pat_id, talk: all_32, listen: 0) }
@@ -1178,25 +1117,17 @@ test "listening in doesn't get a producer a circuit that her own patch forbids" 
 test "a microphone whose count begins again is refused, and is heard once it has joined afresh" {
   with_server(file_with_waiting_guest(), () => {
     var cast = join_everyone()
-    stuck = record(cast.everyone(), 200, tick => {
-      frame = if tick < 100 {
-        cast.ann.frame(5000 + tick, 1, 7)
-      } else {
-        cast.ann.frame(tick - 100, 1, 8)
-      }
-
-      send(cast.ann.device, frame)
+    refusals = List.filled(100, (ann_id, refusal(9)))
+    stuck = record(cast.everyone(), ticks: 200, replies: refusals, tick => {
+      if tick < 100 { cast.ann.talk(5000 + tick, 1, 7) } else { cast.ann.talk(tick - 100, 1, 8) }
     })
 
-    expect runs_of(stuck[air_id].levels) == "0x2 7x100 0x98"
-    expect stuck[ann_id].replies.map(reply => codec.hex(reply)) == List.filled(100, "544201ff09")
+    expect stuck[air_id] == "0x2 7x100 0x98"
 
     cast.ann = join("ann")
-    afresh = record(cast.everyone(), 110, tick => {
-      if tick < 100 { cast.ann.talk(tick, 1, 8) }
-    })
-
-    expect runs_of(afresh[air_id].levels) == "0x2 8x100 0x8" and afresh[ann_id].replies.is_empty()
+    afresh =
+      record(cast.everyone(), ticks: 110, tick => if tick < 100 { cast.ann.talk(tick, 1, 8) })
+    expect afresh[air_id] == "0x2 8x100 0x8"
   })
 }
 
@@ -1214,13 +1145,13 @@ test "a frame is refused from 100 below the highest of its own kind" {
       (cast.pat.private_frame(4900, gus_id, 7), none, 6),
     ]
     for (frame, listener, code) in cases {
-      recordings = record(cast.everyone(), 20, tick => {
+      refusals = [code].filter_map(given => (pat_id, refusal(try given)))
+      heard = record(cast.everyone(), ticks: 20, replies: refusals, tick => {
         if tick == 0 { send(cast.pat.device, frame) }
       })
 
-      expect recordings[pat_id].replies == [code].filter_map(given => refusal(try given))
-      for id, recording in recordings {
-        expect runs_of(recording.levels) == if listener == u8(id) { "0x2 7x1 0x17" } else { "0x20" }
+      for id, runs in heard {
+        expect runs == if listener == id { "0x2 7x1 0x17" } else { "0x20" }
       }
     }
   })
@@ -1238,13 +1169,11 @@ test "a frame that's far behind keeps its session alive" {
   })
 }
 
-// The levels 1, 2 and so on.
-fn rising(count: Size) -> List<i16> { List.filled_by(count, i => i16(i + 1)) }
-
 test "a cue that's sent to two hosts reaches the first, and is refused for the second" {
   with_cast(file_with_waiting_guest(), cast => {
     expect cast.bob.subscribe(0, [0, 0, 100]) == subscribed(0)
-    recordings = record(cast.everyone(), 110, tick => {
+    refusals = List.filled(100, (pat_id, refusal(10)))
+    heard = record(cast.everyone(), ticks: 110, replies: refusals, tick => {
       cast.gus.talk(tick, 0b100, 400)  // This shows whether Bob is ducked.
       if tick < 100 {
         for host in [ann_id, ann_id, bob_id] { cast.pat.talk_privately(tick, host, i16(tick + 1)) }
@@ -1254,55 +1183,50 @@ test "a cue that's sent to two hosts reaches the first, and is refused for the s
       if tick == 102 { cast.pat.talk_privately(99, bob_id, 100) }
     })
 
-    expect recordings[ann_id].levels == [0, 0] + rising(100) + [0; 8]
-    expect runs_of(recordings[bob_id].levels) == "0x2 400x108"
-    refusals = recordings[pat_id].replies.map(reply => codec.hex(reply))
-    expect refusals == List.filled(100, "544201ff0a")
+    expect heard[ann_id] == "0x2 {rising(100)} 0x8"
+    expect heard[bob_id] == "0x2 400x108"
   })
 }
 
 test "a cue for a second host is refused after 4 and 6, and keeps its session alive" {
   with_cast(cast => {
-    start_on_next_tick(cast.everyone())
-    _ = cast.pat.next_mix(cast.pat.private_frame(0, ann_id, 7))
-    expect exchange(new_device(), cast.pat.private_frame(0, bob_id, 7)) == refusal(4)
-    expect exchange(cast.pat.device, cast.pat.private_frame(0, gus_id, 7)) == refusal(6)
-    _ = cast.pat.next_mix()
-    cast.pat.skip_mixes()
-    expect exchange(cast.pat.device, cast.pat.private_frame(0, bob_id, 7)) == refusal(10)
-
-    var mix_count = 0
-    while is_mix(receive(cast.pat.device, 1s)) { mix_count += 1 }
-    expect mix_count == 500
+    pat = cast.pat
+    _ = wait_for_tick([pat])
+    pat.talk_privately(0, ann_id, 7)
+    _ = pat.next_tick()
+    expect exchange(new_device(), pat.private_frame(0, bob_id, 7)) == refusal(4)
+    expect exchange(pat.device, pat.private_frame(0, gus_id, 7)) == refusal(6)
+    _ = pat.next_tick()
+    pat.skip_mixes()
+    expect exchange(pat.device, pat.private_frame(0, bob_id, 7)) == refusal(10)
+    expect pat.count_mixes_until_they_stop() == 500
   })
 }
 
 test "two producers who swap hosts are both heard whole, and aren't refused" {
   with_cast(file_with_waiting_guest(), cast => {
-    recordings = record(cast.everyone(), 30, tick => {
+    heard = record(cast.everyone(), ticks: 30, tick => {
       if tick >= 20 { return }
       (pats_host, sams_host) = if tick < 10 { (ann_id, bob_id) } else { (bob_id, ann_id) }
       cast.pat.talk_privately(tick, pats_host, 10)
       cast.sam.talk_privately(tick, sams_host, 200)
     })
 
-    expect runs_of(recordings[ann_id].levels) == "0x2 10x10 200x10 0x8"
-    expect runs_of(recordings[bob_id].levels) == "0x2 200x10 10x10 0x8"
-    expect recordings.all(recording => recording.replies.is_empty())
+    expect heard[ann_id] == "0x2 10x10 200x10 0x8"
+    expect heard[bob_id] == "0x2 200x10 10x10 0x8"
   })
 }
 
 test "a device that sends four frames at once is heard whole, even if its first four are late" {
   lateness = each(0, 2)
   with_cast(file_with_waiting_guest(), cast => {
-    recordings = record(cast.everyone(), lateness + 123, tick => {
+    heard = record(cast.everyone(), ticks: lateness + 123, tick => {
       for number in 0..120 {
         arrives_after = if number < 4 { lateness } else { number / 4 * 4 }
         if tick == arrives_after { cast.ann.talk(number, 1, i16(number + 1)) }
       }
     })
 
-    expect recordings[air_id].levels == List.filled(lateness + 2, i16(0)) + rising(120) + [0]
-    expect recordings[ann_id].replies.is_empty()
+    expect heard[air_id] == "0x{lateness + 2} {rising(120)} 0x1"
   })
 }

@@ -73,6 +73,8 @@ pub fn Client.request(self, kind: u8, body: [u8] = []) -> List<u8> {
 
 pub fn Client.keep_alive(self) { send(@device, @packet(0x03)) }
 
+pub fn Client.leave(self) { send(@device, @packet(0x04)) }
+
 pub fn Client.is_joined(self) -> Bool { accepts_session(@device, @session) }
 
 pub fn Client.subscribe(self, revision: u64, first_volumes: [u8]) -> List<u8> {
@@ -118,10 +120,13 @@ pub fn Client.skip_mixes(self) {
   while is_mix(receive(@device, 1ms)) {}
 }
 
-// Sends a datagram, unless it's empty, and returns the next mix's tick and level.
-pub fn Client.next_mix(self, datagram: [u8] = []) -> (Int, i16) {
-  if not datagram.is_empty() { send(@device, datagram) }
-  @tick_and_level(receive(@device, 10s))
+// Reads the next mix, and returns its tick.
+pub fn Client.next_tick(self) -> Int { @tick_and_level(receive(@device, 10s)).0 }
+
+pub fn Client.count_mixes_until_they_stop(self) -> Int {
+  var count = 0
+  while is_mix(receive(@device, 1s)) { count += 1 }
+  count
 }
 
 pub fn Client.tick_and_level(self, mix: [u8]) -> (Int, i16) {
