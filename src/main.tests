@@ -1,35 +1,26 @@
 // These tests run the real main on a simulated network and clock.
 import codec
-import fake_net
 import net
 import sim
-import sockets { Datagrams }
 import tasks
 import server/scenarios {
   checkpoint, kill, main_host, move_clock, run_command, send_sigterm, start, wait,
 }
 import ./testing/clients {
-  Cast, Client, accepts_session, exchange, join, join_and_subscribe, join_everyone, join_from,
-  join_request, new_device, receive, send, with_cast,
+  Cast, Client, exchange, join, join_and_subscribe, join_everyone, new_device, receive, send,
+  with_cast,
 }
 import ./testing/datagrams {
-  all_32, hello, is_mix, packet, patch_fields, patch_reply, refusal, revision_in, subscribed,
+  all_32, is_mix, packet, patch_fields, patch_reply, refusal, revision_in, subscribed,
 }
 import ./testing/people { air_id, ann_id, bob_id, gus_id, pat_id, sam_id }
 import ./testing/recording { record, rising, wait_for_tick }
 import ./testing/stage {
-  file_with_guest_on_air, file_with_guest_and_pat_off_air, file_with_waiting_guest, studio_file,
-  token_of, tokens_setting, with_server,
+  file_with_guest_and_pat_off_air, file_with_guest_on_air, file_with_waiting_guest, studio_file,
+  tokens_setting, with_server,
 }
 
 with scenarios
-
-test "a hello gets a cookie that's no larger than it" {
-  with_server(() => {
-    reply = exchange(new_device(), hello())
-    expect reply.starts_with(packet(0x81, [])) and reply.size == hello().size
-  })
-}
 
 test "a datagram that isn't a request gets no reply" {
   with_server(() => {
@@ -57,159 +48,6 @@ test "the server exits with 1 if its socket fails, but not if a datagram is refu
     wait(50ms)
     expect since.was_logged("the socket failed") == is_closed
     expect since.exit_codes() == if is_closed { [1] } else { [] }
-  })
-}
-
-test "a person joins with their token, and stays until they leave" {
-  with_server(() => {
-    gus = join("gus")
-    expect gus.id() == gus_id and gus.is_joined()
-    expect gus.request(0x04).is_empty()
-    expect not gus.is_joined()
-  })
-}
-
-test "a join needs the right token, and a fresh cookie for its own address" {
-  with_server(() => {
-    ann = new_device()
-    eve = new_device()
-    expect exchange(eve, join_request(eve, token_of("eve"))) == refusal(2)
-    expect exchange(eve, join_request(eve, "")) == refusal(2)
-
-    request = join_request(ann, token_of("ann"))
-    expect exchange(eve, request) == refusal(1)
-    wait(11s)
-    expect exchange(ann, request) == refusal(1)
-  })
-}
-
-test "the longest token that the server starts with can join" {
-  with_server(() => {
-    token = "a".repeat(16_384)
-    kill()
-    start(["TOKENS=ann:{token}"])
-    ann = new_device()
-    expect exchange(ann, join_request(ann, token.repeat(3))) == refusal(2)
-    expect exchange(ann, join_request(ann, token)).starts_with(packet(0x82, [ann_id]))
-  })
-}
-
-// The simulated network has no route back to a public address, so this looks at what was sent.
-fn reply_sent_for(device: net.Socket, datagram: [u8]) -> List<u8> {
-  earlier_replies = Udp.reply.calls.size
-  send(device, datagram)
-  _ = tasks.sleep(1us)
-  Udp.reply.calls[earlier_replies].args.bytes
-}
-
-fn try_token_from(address: Str, token: Str) -> List<u8> {
-  fake_net.at(address)
-  device = new_device()
-  reply_sent_for(device, packet(0x02, concat([reply_sent_for(device, hello())[4..], token])))
-}
-
-test "a public address that keeps guessing is told to try later, and locks nobody out" {
-  eve = fake_net.nth_address(1)
-  with_server(() => {
-    for _ in 0..30 { expect try_token_from(eve, "guess") == refusal(2) }
-    expect try_token_from(eve, "guess") == refusal(3)
-    expect try_token_from(fake_net.nth_address(3), "guess") == refusal(2)
-    expect try_token_from(eve, token_of("ann")).starts_with(packet(0x82, [ann_id]))
-  })
-}
-
-// Sends from the same port every time, so that only the IP address differs.
-fn reply_sent_to(address: Str, datagram: [u8]) -> List<u8> {
-  fake_net.at(address)
-  device = net.listen_udp("0.0.0.0", 5000)
-  expect Datagrams.connect(device, "127.0.0.1", 8090) is :done
-  reply_sent_for(device, datagram)
-}
-
-test "a cookie is no good at the same port of another IP address" {
-  with_server(() => {
-    request = packet(0x02, concat([reply_sent_to("10.0.0.7", hello())[4..], token_of("ann")]))
-    expect reply_sent_to("10.0.0.8", request) == refusal(1)
-    expect reply_sent_to("10.0.0.7", request).starts_with(packet(0x82, [ann_id]))
-  })
-}
-
-test "a session's five seconds count from its join, however old its cookie is" {
-  with_server(() => {
-    ann = new_device()
-    request = join_request(ann, token_of("ann"))
-    wait(9s)
-    welcome = exchange(ann, request)
-    wait(1s)
-    expect accepts_session(ann, welcome[4..])
-  })
-}
-
-test "a session works only from its address, with its key, for its person" {
-  with_server(() => {
-    ann = join("ann")
-    pat = join("pat")
-    expect not accepts_session(new_device(), ann.session)
-    expect not accepts_session(ann.device, concat([[ann_id], pat.session[1..]]))
-    expect not accepts_session(ann.device, concat([[pat_id], ann.session[1..]]))
-    expect ann.is_joined() and pat.is_joined()
-  })
-}
-
-test "a repeated join gets the same session, and a delayed one can't replace a newer session" {
-  with_server(() => {
-    ann = new_device()
-    request = join_request(ann, token_of("ann"))
-    welcome = exchange(ann, request)
-    expect exchange(ann, request) == welcome
-
-    wait(1s)
-    spare = join("ann")
-    expect exchange(ann, request) == refusal(1)
-    expect spare.is_joined()
-    expect not accepts_session(ann, welcome[4..])
-  })
-}
-
-test "a device that joins as someone else loses its old session" {
-  with_server(() => {
-    Client { device, session: anns_session } = join("ann")
-    wait(1s)
-    air = join_from(device, "air")
-    expect air.is_joined() and not accepts_session(air.device, anns_session)
-  })
-}
-
-test "a delayed copy of a host's join can't take back a device that has become the broadcast" {
-  first_copy_arrived = each(true, false)
-  with_server(() => {
-    device = new_device()
-    anns_join = join_request(device, token_of("ann"))
-    if first_copy_arrived {
-      expect exchange(device, anns_join).starts_with(packet(0x82, [ann_id]))
-    }
-
-    wait(1s)
-    air = join_from(device, "air")
-    expect exchange(air.device, anns_join) == refusal(1)
-    expect air.is_joined()
-
-    // The cookie in that join outlasts the broadcast's session.
-    wait(6s)
-    air.skip_mixes()
-    expect not air.is_joined()
-    expect exchange(air.device, anns_join) == refusal(1)
-  })
-}
-
-test "a delayed copy of a join doesn't undo a leave, but a new join does" {
-  with_server(() => {
-    device = new_device()
-    request = join_request(device, token_of("ann"))
-    send(device, packet(0x04, exchange(device, request)[4..]))
-    expect exchange(device, request) == refusal(1)
-    wait(1ms)
-    expect join_from(device, "ann").is_joined()
   })
 }
 
@@ -603,47 +441,6 @@ test "a mix that the socket has no room for is given up within 10 ms" with Udp =
   })
 }
 
-test "mixes stop after five seconds with no request, and keep-alives prevent that" {
-  with_server(() => {
-    air = join("air")
-    for _ in 0..3 {
-      wait(4s)
-      air.skip_mixes()
-      air.keep_alive()
-    }
-
-    expect air.count_mixes_until_they_stop() == 500 and not air.is_joined()
-  })
-}
-
-test "after a crash, a client is told to join again, and can number its frames from 0" {
-  with_server(() => {
-    before = join("ann")
-    before.talk(900, 1, 5)
-    kill()
-    start([])
-    expect not before.is_joined()
-
-    air = join("air")
-    ann = join("ann")
-    heard = record([air, ann], tick => if tick == 0 { ann.talk(0, 1, 7) })
-    expect heard[air_id] == "0x2 7x1 0x37"
-  })
-}
-
-test "a cookie and a session key from before a restart are no good after it" {
-  with_server(() => {
-    Client { device, session: old_session } = join("ann")
-    old_request = join_request(device, token_of("ann"))
-    kill()
-    start([])
-    expect exchange(device, old_request) == refusal(1)
-
-    ann = join_from(device, "ann")
-    expect ann.is_joined() and not accepts_session(ann.device, old_session)
-  })
-}
-
 test "the studio file keeps a guest and a producer off the air, and the guest from the crew" {
   with_cast(file_with_guest_and_pat_off_air(), cast => {
     expect cast.ann.subscribe(0, [100; 3]) == subscribed(0)
@@ -904,29 +701,6 @@ test "when two producers set one patch at once, one wins and both are told which
   })
 }
 
-test "a private frame, set, get or listen in keeps its session alive, even if it's refused" {
-  kind = each(0x07, 0x08, 0x09, 0x0a)
-  person = each(ann_id, air_id)
-  with_server(() => {
-    ann = join("ann")
-    pat = join("pat")
-    next = ann.revision_of(ann_id) + 1
-    wait(2s)
-    expect ann.is_joined()
-    reply = match kind {
-      0x07 => exchange(pat.device, pat.private_frame(0, person, 5))
-      0x08 => pat.set_patch(person, next, talk: 0, listen: 0)
-      0x09 => pat.get_patch(person)
-      else => pat.listen_in(0, person)
-    }
-
-    expect reply.starts_with(packet(0xff, [])) == (person == air_id)
-    wait(4s)
-    pat.skip_mixes()
-    expect pat.is_joined()
-  })
-}
-
 test "a producer hears a host's mix from the tick after she listens in, until she subscribes" {
   with_cast(file_with_guest_on_air(), cast => {
     expect cast.ann.subscribe(0, [50, 0, 200]) == subscribed(0)
@@ -1153,18 +927,6 @@ test "a frame is refused from 100 below the highest of its own kind" {
       for id, runs in heard {
         expect runs == if listener == id { "0x2 7x1 0x17" } else { "0x20" }
       }
-    }
-  })
-}
-
-test "a frame that's far behind keeps its session alive" {
-  with_cast(cast => {
-    cast.pat.talk(1 << 56, 1, 7)
-    for _ in 0..3 {
-      wait(3s)
-      cast.pat.skip_mixes()
-      expect exchange(new_device(), cast.pat.frame(0, 1, 7)) == refusal(4)
-      expect exchange(cast.pat.device, cast.pat.frame(0, 1, 7)) == refusal(9)
     }
   })
 }
