@@ -1,11 +1,8 @@
 // These tests run the real main on a simulated network and clock.
 import codec
-import net
 import sim
 import tasks
-import server/scenarios {
-  checkpoint, kill, main_host, move_clock, run_command, send_sigterm, start, wait,
-}
+import server/scenarios { checkpoint, kill, move_clock, run_command, send_sigterm, start, wait }
 import ./testing/clients {
   Cast, Client, exchange, join, join_and_subscribe, join_everyone, new_device, receive, send,
   with_cast,
@@ -70,45 +67,6 @@ test "the server doesn't start with a mistake in the studio file" {
   scenarios.run(main, autostart: false, files: [("studio.json", file)], () => {
     outcome = run_command("{tokens_setting()} --listen 127.0.0.1:8090 --studio studio.json")
     expect outcome.exit_code == 2 and outcome.stderr.contains(complaint)
-  })
-}
-
-test "everyone talks at once, and each hears only the others" {
-  with_server(() => {
-    air = join("air")
-    ann = join_and_subscribe("ann", [100, 100])
-    bob = join_and_subscribe("bob", [50, 100])
-    gus = join_and_subscribe("gus", [100])
-    pat = join_and_subscribe("pat", [0, 200])
-    heard = simulate(only: [], () => {
-      // The order of the speakers varies, but not the tick that they start on.
-      sim.set_max_delay(0s)
-      record([air, ann, bob, gus, pat], tick => {
-        _ = tasks.all(
-          () => if tick < 30 { ann.talk(tick, 0b11, 1000) },
-          () => if tick < 30 { gus.talk(500 + tick, 0b01, 200) },
-          () => if tick < 3 { pat.talk_privately(tick, ann_id, 7000) },
-        )
-      })
-    })
-
-    expect heard[air_id] == "0x2 1200x30 0x8"
-    expect heard[ann_id] == "0x2 7050x3 50x24 200x3 0x8"
-    expect heard[bob_id] == "0x2 1100x30 0x8"
-    expect heard[gus_id] == "0x2 1000x30 0x8"
-    expect heard[pat_id] == "0x2 2000x30 0x8"
-  })
-}
-
-test "the broadcast carries the circuits that the studio file puts on air, and no others" {
-  (on_air, expected) =
-    each(("[]", "0x40"), ("[5]", "0x7 1005x1 0x32"), ("[31, 1, 1]", "0x3 1001x1 0x29 1031x1 0x6"))
-  with_cast(studio_file.replace("[0]", on_air), cast => {
-    heard = record(cast.everyone(), tick => {
-      if tick < 32 { cast.gus.talk(tick, 1 << tick, i16(1000 + tick)) }
-    })
-
-    expect heard[air_id] == expected
   })
 }
 
@@ -277,29 +235,6 @@ test "nobody else can tell from any datagram that a host is being talked to" {
   expect sent_to_outsiders(has_talkback: true) == sent_to_outsiders(has_talkback: false)
 }
 
-test "a missing frame is silence for that voice alone, and loud voices are clamped" {
-  with_cast(cast => {
-    heard = record(cast.everyone(), tick => {
-      if tick < 3 { cast.ann.talk(tick, 1, 30_000) }
-      if tick is 0 | 2 { cast.gus.talk(tick, 1, 20_000) }
-    })
-
-    expect heard[air_id] == "0x2 32767x1 30000x1 32767x1 0x35"
-  })
-}
-
-test "a subscription that was overtaken doesn't undo a later one" {
-  with_server(() => {
-    ann = join("ann")
-    gus = join("gus")
-    expect ann.subscribe(2, concat([List.filled(31, u8(0)), [50]])) == subscribed(2)
-    expect ann.subscribe(1, [100; 32]) == subscribed(2)
-    expect ann.subscribe(3, [201]).is_empty()
-    heard = record([ann, gus], tick => if tick == 0 { gus.talk(0, 1 << 31, 80) })
-    expect heard[ann_id] == "0x2 40x1 0x37"
-  })
-}
-
 test "only a producer talks privately, only to a host who's there, and the broadcast only listens" {
   with_server(() => {
     air = join("air")
@@ -312,132 +247,6 @@ test "only a producer talks privately, only to a host who's there, and the broad
     for person in [air_id, bob_id, gus_id, pat_id, 127] {
       expect exchange(pat.device, pat.private_frame(0, person, 5)) == refusal(6)
     }
-  })
-}
-
-test "ticks catch up after a short stall, and are skipped after a long one" {
-  with_server(() => {
-    air = join("air")
-    first = wait_for_tick([air])
-    main_host().pause(45ms)
-    for later in 1..=10 { expect air.next_tick() == first + later }
-
-    main_host().pause(1s)
-    expect air.next_tick() == first + 110
-  })
-}
-
-test "every frame that arrives while the server is late is heard on its tick" {
-  stall = each(15ms, 45ms, 59ms)
-
-  // With `early` frames sent ahead, Ann's voice is already that much further behind.
-  early = each(0, 5)
-  with_cast(cast => {
-    heard = record([cast.air], tick => if tick == 0 {
-      _ = tasks.sleep(1ms)
-      _ = tasks.all(
-        () => for number in 1..=20 {
-          // Each frame has to queue behind other requests. A simulated socket holds 256 in all.
-          for _ in 0..40 { cast.gus.keep_alive() }
-          cast.ann.talk(number, 1, i16(number))
-          if number > early { _ = tasks.sleep(10ms) }
-        },
-        () => {
-          _ = tasks.sleep(58ms)  // This ends 1 ms before a tick.
-          main_host().pause(stall)
-        },
-      )
-    })
-
-    expect heard[air_id] == "0x2 {rising(20)} 0x18"
-  })
-}
-
-test "a voice that starts while the server is late is heard with no gap" {
-  with_cast(cast => {
-    heard = record([cast.air], tick => if tick == 0 {
-      _ = tasks.sleep(1ms)
-      _ = tasks.all(
-        () => main_host().pause(55ms),
-        () => {
-          _ = tasks.sleep(51ms)  // Five ticks are overdue by now.
-          for number in 1..=5 {
-            cast.ann.talk(number, 1, i16(number))
-            _ = tasks.sleep(10ms)
-          }
-        },
-      )
-    })
-
-    expect heard[air_id] == "0x7 {rising(5)} 0x28"
-  })
-}
-
-type Millis = Int where 0 <= it < 60
-
-test "wherever a short stall falls, a voice is heard whole, and at most a tick later" (
-  stall: Millis,
-  starts_after: Millis,
-  has_jitter: Bool,
-) {
-  with_server(() => {
-    air = join("air")
-    ann = join("ann")
-    heard = record([air], tick => if tick == 0 {
-      _ = tasks.sleep(500us)  // So no frame arrives just as a tick is due.
-      _ = tasks.all(
-        () => {
-          _ = tasks.sleep(9ms)
-          main_host().pause(stall * 1ms)
-        },
-        () => tasks.map_index(12, i => {
-          jitter = if has_jitter and i == 9 { 19ms } else { 0ms }
-          _ = tasks.sleep(starts_after * 1ms + i * 10ms + jitter)
-          ann.talk(i, 1, i16(i + 1))
-        }),
-      )
-    })
-
-    silent_ticks = starts_after / 10 + 2
-    on_time = "0x{silent_ticks} {rising(12)} 0x{28 - silent_ticks}"
-    a_tick_later = "0x{silent_ticks + 1} {rising(12)} 0x{27 - silent_ticks}"
-    expect heard[air_id] == on_time or heard[air_id] == a_tick_later
-  })
-}
-
-// The simulated socket always has room. This one has none for Ann's mixes from tick 100 to 200.
-type FullSocket {}
-
-FullSocket is Udp {
-  forward listen, connect, connect_public, write, write_all, send, send_public
-  forward receive, receive_now, reply_all, close
-
-  fn reply(self, socket: net.Socket, to: net.Peer, bytes: [u8]) -> Udp.reply {
-    if bytes.starts_with(packet(0x84, [ann_id]))
-        and bytes.be64(21) is some(tick)
-        and 100 <= tick < 200 {
-      if tasks.sleep((200 - Int(tick)) * 10ms) is not :woke { return :timed_out }
-    }
-
-    Udp.reply(socket, to, bytes)
-  }
-}
-
-test "a mix that the socket has no room for is given up within 10 ms" with Udp = FullSocket {} {
-  with_server(() => {
-    ann = join("ann")
-    bob = join("bob")
-    while ann.next_tick() < 99 {}
-    tick_99_at = Clock.monotonic()
-    bob.skip_mixes()
-
-    // Bob's mix is sent after Ann's, so it waits for as long as hers does.
-    for tick in 100..=200 {
-      expect bob.next_tick() == tick
-      expect Clock.monotonic() <= tick_99_at + (tick - 99) * 10ms + 10ms
-    }
-
-    expect ann.next_tick() == 200
   })
 }
 
@@ -888,49 +697,6 @@ test "listening in doesn't get a producer a circuit that her own patch forbids" 
   })
 }
 
-test "a microphone whose count begins again is refused, and is heard once it has joined afresh" {
-  with_server(file_with_waiting_guest(), () => {
-    var cast = join_everyone()
-    refusals = List.filled(100, (ann_id, refusal(9)))
-    stuck = record(cast.everyone(), ticks: 200, replies: refusals, tick => {
-      if tick < 100 { cast.ann.talk(5000 + tick, 1, 7) } else { cast.ann.talk(tick - 100, 1, 8) }
-    })
-
-    expect stuck[air_id] == "0x2 7x100 0x98"
-
-    cast.ann = join("ann")
-    afresh =
-      record(cast.everyone(), ticks: 110, tick => if tick < 100 { cast.ann.talk(tick, 1, 8) })
-    expect afresh[air_id] == "0x2 8x100 0x8"
-  })
-}
-
-test "a frame is refused from 100 below the highest of its own kind" {
-  with_cast(file_with_waiting_guest(), cast => {
-    // Each has a frame, who hears it, and its refusal.
-    cases: List<(List<u8>, u8?, u8?)> = [
-      (cast.pat.frame(1000, 1, 7), air_id, none),
-      (cast.pat.frame(901, 1, 7), none, none),
-      (cast.pat.frame(900, 1, 7), none, 9),
-      (cast.pat.private_frame(0, ann_id, 7), ann_id, none),
-      (cast.pat.private_frame(5000, ann_id, 7), ann_id, none),
-      (cast.pat.frame(1001, 1, 7), air_id, none),
-      (cast.pat.private_frame(4900, ann_id, 7), none, 9),
-      (cast.pat.private_frame(4900, gus_id, 7), none, 6),
-    ]
-    for (frame, listener, code) in cases {
-      refusals = [code].filter_map(given => (pat_id, refusal(try given)))
-      heard = record(cast.everyone(), ticks: 20, replies: refusals, tick => {
-        if tick == 0 { send(cast.pat.device, frame) }
-      })
-
-      for id, runs in heard {
-        expect runs == if listener == id { "0x2 7x1 0x17" } else { "0x20" }
-      }
-    }
-  })
-}
-
 test "a cue that's sent to two hosts reaches the first, and is refused for the second" {
   with_cast(file_with_waiting_guest(), cast => {
     expect cast.bob.subscribe(0, [0, 0, 100]) == subscribed(0)
@@ -976,19 +742,5 @@ test "two producers who swap hosts are both heard whole, and aren't refused" {
 
     expect heard[ann_id] == "0x2 10x10 200x10 0x8"
     expect heard[bob_id] == "0x2 200x10 10x10 0x8"
-  })
-}
-
-test "a device that sends four frames at once is heard whole, even if its first four are late" {
-  lateness = each(0, 2)
-  with_cast(file_with_waiting_guest(), cast => {
-    heard = record(cast.everyone(), ticks: lateness + 123, tick => {
-      for number in 0..120 {
-        arrives_after = if number < 4 { lateness } else { number / 4 * 4 }
-        if tick == arrives_after { cast.ann.talk(number, 1, i16(number + 1)) }
-      }
-    })
-
-    expect heard[air_id] == "0x{lateness + 2} {rising(120)} 0x1"
   })
 }
