@@ -7,9 +7,9 @@ import server/scenarios { kill, start, wait }
 import ../testing/clients {
   Client, accepts_session, exchange, join, join_from, join_request, new_device, send,
 }
-import ../testing/datagrams { hello, packet, refusal }
-import ../testing/people { ann_id }
-import ../testing/stage { token_of, with_server }
+import ../testing/datagrams { all_32, hello, packet, patch_reply, refusal, revision_in, subscribed }
+import ../testing/people { ann_id, bob_id }
+import ../testing/stage { token_of, tokens_setting, with_server }
 
 with scenarios
 
@@ -53,6 +53,22 @@ test "a join needs the right token, and a fresh cookie for its own address" {
     expect exchange(eve, request) == refusal(1)
     wait(11s)
     expect exchange(ann, request) == refusal(1)
+  })
+}
+
+test "a person with no token can't join, but is otherwise like anyone who hasn't" {
+  with_server(() => {
+    kill()
+    start([tokens_setting().replace("bob:{token_of("bob")},", "")])
+    bob = new_device()
+    expect exchange(bob, join_request(bob, token_of("bob"))) == refusal(2)
+
+    _others = ["air", "ann", "gus", "sam"].map(name => join(name))
+    pat = join("pat")
+    patch = pat.get_patch(bob_id)
+    expect patch == patch_reply(bob_id, revision_in(patch), all_32, all_32, joined: 0)
+    expect exchange(pat.device, pat.private_frame(0, bob_id, 100)) == refusal(6)
+    expect pat.listen_in(0, bob_id) == subscribed(0)
   })
 }
 

@@ -19,6 +19,20 @@ test "a person joins with their token, and stays until they leave" {
   })
 }
 
+test "frames that are still waiting when their speaker leaves are dropped" {
+  with_cast(cast => {
+    heard = record([cast.air], tick => {
+      if tick == 0 {
+        for n in 0..4 { cast.ann.talk(n, 1, i16(100 * (n + 1))) }
+      }
+
+      if tick == 4 { cast.ann.leave() }
+    })
+
+    expect heard[air_id] == "0x2 100x1 200x1 0x36"
+  })
+}
+
 test "a session works only from its address, with its key, for its person" {
   with_server(() => {
     ann = join("ann")

@@ -1,8 +1,10 @@
 // Private talkback. A cue is what a producer says privately, and a line is what she says on air.
 import server/scenarios
-import ../testing/clients { Cast, Client, exchange, join, new_device, receive, send, with_cast }
+import ../testing/clients {
+  Cast, Client, exchange, join, join_everyone, join_from, new_device, receive, send, with_cast,
+}
 import ../testing/datagrams { is_mix, packet, patch_fields, refusal, revision_in, subscribed }
-import ../testing/people { air_id, ann_id, bob_id, gus_id, pat_id }
+import ../testing/people { air_id, ann_id, bob_id, gus_id, pat_id, sam_id }
 import ../testing/recording { record, rising, wait_for_tick }
 import ../testing/stage { file_with_guest_and_pat_off_air, file_with_waiting_guest, with_server }
 
@@ -249,5 +251,47 @@ test "two producers who swap hosts are both heard whole, and aren't refused" {
 
     expect heard[ann_id] == "0x2 10x10 200x10 0x8"
     expect heard[bob_id] == "0x2 200x10 10x10 0x8"
+  })
+}
+
+test "a cue of zeros ducks a host, and another producer's makes that last longer" {
+  with_cast(cast => {
+    expect cast.ann.subscribe(0, [100]) == subscribed(0)
+    heard = record(cast.everyone(), ticks: 60, tick => {
+      cast.bob.talk(tick, 1, 400)
+      if tick == 10 { cast.pat.talk_privately(0, ann_id, 0) }
+      if tick == 20 { cast.sam.talk_privately(0, ann_id, 0) }
+    })
+
+    expect heard[ann_id] == "0x2 400x10 100x35 400x13"
+  })
+}
+
+test "a device that rejoins during a cue hears the rest as the host, but not as the broadcast" {
+  (name, expected) = each(("ann", "200x1 300x1 400x1 0x37"), ("air", "0x40"))
+  with_server(() => {
+    cast = join_everyone()
+    tick_0 = wait_for_tick([cast.ann])
+    before = record([cast.ann], ticks: 3, tick_0: tick_0, tick => {
+      if tick == 0 { cue_ann(cast.pat, [0, 1, 2, 3]) }
+    })
+
+    expect before[ann_id] == "0x2 100x1"
+
+    rejoined = join_from(take cast.ann.device, name)
+    after = record([rejoined], tick_0: tick_0 + 3, _ => {})
+    expect after[rejoined.id()] == expected
+  })
+}
+
+test "a cue to a device that has died isn't refused until its session times out" {
+  with_cast(cast => {
+    cast.ann.keep_alive()
+    _ = record([cast.pat], ticks: 600, tick => if tick == 400 {
+      for id in [air_id, bob_id, gus_id, sam_id] { cast.everyone()[id].keep_alive() }
+      cast.pat.talk_privately(400, ann_id, 100)
+    })
+
+    expect exchange(cast.pat.device, cast.pat.private_frame(600, ann_id, 100)) == refusal(6)
   })
 }

@@ -47,6 +47,17 @@ test "a microphone whose count begins again is refused, and is heard once it has
   })
 }
 
+test "a count that goes back by less than 100 isn't refused, and is unheard until it catches up" {
+  with_cast(cast => {
+    heard = record(cast.everyone(), ticks: 130, tick => {
+      if tick < 60 { cast.ann.talk(tick, 1, 100) }
+      if 60 <= tick < 120 { cast.ann.talk(tick - 50, 1, 200) }
+    })
+
+    expect heard[air_id] == "0x2 100x60 0x50 200x10 0x8"
+  })
+}
+
 test "a frame is refused from 100 below the highest of its own kind" {
   with_cast(file_with_waiting_guest(), cast => {
     // Each has a frame, who hears it, and its refusal.

@@ -9,15 +9,17 @@ import ./datagrams { is_mix }
 // what each listener heard from tick 1 on, under their id.
 //
 // `replies` is all that they may be sent besides mixes, in order, each with its receiver's id. It
-// leaves out those that `after_tick` waits for.
+// leaves out those that `after_tick` waits for. To carry on from a tick that has just been, without
+// waiting for another, pass its number as `tick_0`.
 pub fn record(
   listeners: [read Client],
   ticks: Size = 40,
   replies: [(u8, List<u8>)] = [],
+  tick_0: Int? = none,
   after_tick: fn(Int),
 ) -> Map<u8, Text> {
   var levels = Map<u8, List<i16>>(), received = List<(u8, List<u8>)>()
-  tick_0 = wait_for_tick(listeners)
+  began_at = tick_0 else wait_for_tick(listeners)
   for tick in 0..ticks {
     after_tick(tick)
     for listener in listeners {
@@ -28,7 +30,7 @@ pub fn record(
       }
 
       (number, level) = listener.tick_and_level(datagram)
-      expect number == tick_0 + tick + 1
+      expect number == began_at + tick + 1
       levels.get_or_insert(listener.id(), []).push(level)
     }
   }
