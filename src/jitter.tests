@@ -1,4 +1,4 @@
-import ./helpers { on, steady }
+import ./testing/shorthand { on, steady }
 
 // In `events`, a number is a frame's arrival and a dot is a tick. Returns the number of the frame
 // that each tick played, or a dash for silence.

@@ -1,5 +1,5 @@
 import ./audio { Route }
-import ./helpers { on, steady, volumes }
+import ./testing/shorthand { on, steady, volumes }
 
 const ann: PersonId = 1
 const bob: PersonId = 2

@@ -1,74 +1,11 @@
-// Compares the studio with a slow model that's written from the spec, README.md and NOTES.md.
-import random
-import ./helpers { on, only, steady, volumes }
+// Tests the studio with no network: against the slow model, and against itself with some of the
+// traffic left out.
+import ./testing/shorthand { on, steady, volumes }
 import ./mixer { Volume }
-
-// A person's id is their place in this list.
-const roles: [Role; 6] = [:broadcast, :host, :host, :guest, :producer, :producer]
-
-type Who = u8 where it < 6
-type Destination = circuits([Bool; 3]) | person(Who)
-
-fn Destination.is_private(self) -> Bool { self is :person(_) }
-
-fn Destination.route(self) -> Route {
-  match self {
-    :circuits(is_on) => on([0, 1, 2].filter(c => is_on[c]))
-    :person(host) => :private(host)
-  }
+import ./testing/model { Destination, Who, first_revision, first_tick }
+import ./testing/trial {
+  Burst, Change, HostOrGuest, Jump, Producer, Revision, Trial, key, noise, route_to,
 }
-
-type Producer = Who where it >= 4
-type Host = Who where 1 <= it <= 2
-type HostOrGuest = Who where 1 <= it <= 3
-type Lead = Int where -10 <= it <= 10
-type FewFrames = Int where 1 <= it <= 9
-
-// A producer's frames that arrive together, for a host or else on air. Their numbers start `lead`
-// ahead of the clock, so several bursts make losses, repeats and overtaken frames.
-data Burst { speaker: Producer, host: Host?, lead: Lead, count: FewFrames }
-
-// The clock starts here, so that no lead makes a number negative.
-const first_tick = 10
-
-fn Burst.numbers(self, now: Int) -> List<Int> { List.filled_by(@count, i => now + @lead + i) }
-
-fn Burst.destination(self) -> Destination {
-  if @host is some(host) { :person(host) } else { :circuits([true, false, false]) }
-}
-
-// How far a device's count has jumped ahead of the clock. A smaller jump then takes it back.
-table Jump | size: Int {
-  in_step  | 0
-  near     | 100
-  far      | 5000
-}
-
-const first_revision = 7000
-
-data ModelPatch {
-  revision: Size = first_revision,
-  talk: [Bool; 3] = [true; 3],
-  listen: [Bool; 3] = [true; 3],
-}
-
-fn ModelPatch.real(self) -> Patch {
-  Patch {
-    revision: @revision,
-    talk: only([0, 1, 2].filter(c => @talk[c])),
-    listen: only([0, 1, 2].filter(c => @listen[c])),
-  }
-}
-
-// How far a request's revision is ahead of the one in force.
-table Revision | lead: Int {
-  next         | 1
-  same         | 0
-  older        | -1
-  skipping     | 2
-}
-
-data Change { person: Who, talk: [Bool; 3], listen: [Bool; 3] }
 
 type Step =
   | subscribe(Who, [Volume; 3])
@@ -81,224 +18,52 @@ type Step =
   | bursts(List<Burst>)                 // takes one tick too
   | pause(ticks: u8)
 
-data Sent {
-  speaker: Who,
-  number: Int,
-  destination: Destination,
-  samples: Samples,
-  was_allowed: [Bool; 3],  // where its speaker could talk when it arrived
-  due: Int,
-}
+type FewTicks = Int where 0 <= it <= 6
 
-type Model {
-  now: Int = first_tick,
-  sent: List<Sent> = [],
-  percents: [[Volume; 3]; 6] = [[100, 100, 0], [0; 3], [0; 3], [0; 3], [0; 3], [0; 3]],
-  ducked_until: [Int; 6] = [0; 6],
-  listens_in_on: [Who?; 6] = [none; 6],
-  revisions: [Int; 6] = [-1; 6],  // -1 until a session has subscribed or listened in
-  patches: [ModelPatch; 6] = [ModelPatch {}; 6],
-}
+type Traffic = burst(Burst, Jump) | ticks(FewTicks) | rejoin(Producer)
 
-fn Sent.shares_timing_with(self, other: Sent) -> Bool {
-  @speaker == other.speaker and @destination.is_private() == other.destination.is_private()
-}
+// A burst, how late the server is when it's read, and how many ticks pass before the next.
+data Arrival { burst: Burst, overdue_ticks: FewTicks, ticks_after: FewTicks }
 
-// The tick that a frame has if it keeps in step with this one.
-fn Sent.tick_for(self, number: Int) -> Int { @due + number - @number }
-
-fn Model.receive(edit self, speaker: Who, number: Int, destination: Destination, samples: Samples) {
-  now = @now
-  was_allowed = @patches[speaker].talk
-  frame = Sent { speaker, number, destination, samples, was_allowed, due: now + 2 }
-  earlier = @sent.filter(sent => sent.shares_timing_with(frame))
-  if earlier.any(sent => sent.number == number or (sent.number > number and sent.due < now)) {
-    return
+// Returns every tick's mixes when everyone listens at this volume, and only some bursts are sent.
+// Producer 5 listens in on any `wearer`.
+fn mixes_for(
+  arrivals: [Arrival],
+  volume: Volume,
+  wearer: HostOrGuest?,
+  is_sent: fn(Burst) -> Bool,
+) -> List<Mix<u8>> {
+  var trial = Trial {}, mixes = List<Mix<u8>>(), now = first_tick
+  for who in 0..6 {
+    trial.join(u8(who))
+    trial.subscribe(u8(who), 0, [volume; 3])
   }
 
-  if earlier.max_by(sent => sent.number) is some(newest) {
-    due = newest.tick_for(number)
-    has_paused = now > newest.due + 8
-    if now <= due < now + 8 and not has_paused { return @sent.push(Sent { ..frame, due }) }
-    if number < newest.number { return }
-  }
+  if wearer is some(who) { trial.listen_in(5, who) }
+  for index, arrival in arrivals {
+    burst = arrival.burst
+    if is_sent(burst) {
+      for number in burst.numbers(now) {
+        frame = Frame {
+          route: route_to(burst.destination()),
+          samples: noise(1000 * index + number),
+        }
 
-  // The timing starts again, and a waiting frame is lost if that leaves it no tick.
-  @sent = @sent.filter_map(sent => {
-    if sent.due < now or not sent.shares_timing_with(frame) { return sent }
-    due = frame.tick_for(sent.number)
-    if due >= now { Sent { ..sent, due } } else { none }
-  })
-
-  @sent.push(frame)
-}
-
-fn Model.refusal_of(self, speaker: Who, number: Int, destination: Destination) -> Refusal? {
-  earlier = @sent.filter(sent => {
-    sent.speaker == speaker and sent.destination.is_private() == destination.is_private()
-  })
-
-  if earlier.any(sent => sent.number - number >= 100) { return :far_behind }
-  waiting = try earlier.first_where(sent => sent.number == number and sent.due >= @now)
-  if destination.is_private() and waiting.destination != destination {
-    :for_other_host
-  } else {
-    none
-  }
-}
-
-fn Model.lets_through(self, sent: Sent, listener: Who, circuit: Int) -> Bool {
-  sent.was_allowed[circuit]
-    and @patches[sent.speaker].talk[circuit]
-    and @patches[listener].listen[circuit]
-}
-
-fn Model.heard_by(edit self, listener: Who) -> List<Int> {
-  wearer = @listens_in_on[listener] else listener
-  others =
-    @sent.filter(sent => sent.due == @now and sent.speaker != listener and sent.speaker != wearer)
-  if others.any(sent => sent.destination == :person(listener)) {
-    @ducked_until[listener] = @now + 25
-  }
-
-  // Weights are in 400ths, since ducking leaves a quarter of a percentage.
-  quarters = if @now < @ducked_until[listener] { 1 } else { 4 }
-  var totals = List.filled(480, 0)
-  for sent in others {
-    weight = match sent.destination {
-      :person(host) => if host == listener { 400 } else { 0 }
-      :circuits(is_on) => {
-        circuits = [0, 1, 2].filter(c => {
-          is_on[c] and @lets_through(sent, wearer, c) and @lets_through(sent, listener, c)
-        })
-
-        shared_percents = circuits.map(c => Int(@percents[wearer][c]))
-        quarters * (shared_percents.max() else 0)
+        trial.studio.talk(
+          trial.caller(burst.speaker),
+          number,
+          frame,
+          arrival.overdue_ticks,
+        ) catch :for_other_host {}
       }
     }
 
-    for i, sample in sent.samples { totals[i] += weight * sample }
+    for _ in 0..arrival.ticks_after { mixes.extend(trial.studio.tick()) }
+    now += arrival.ticks_after
   }
 
-  totals.map(total => (F64(total) / 400.0 + 0.5).floor().to_int_clamped(-32_768, 32_767))
-}
-
-fn person(who: Who) -> Person { Person { id: who, name: "{who}", role: roles[who] } }
-
-// A person's address is their id.
-type Trial {
-  studio: Studio<u8> = Studio(
-    Roster { people: List.filled_by(6, who => person(u8(who))), on_air: [0, 1] },
-    first_revision,
-  ),
-  model: Model = Model {},
-  joins: Int = 0,
-}
-
-fn key() -> SessionKey { List.filled(session_key_size, u8(7)) }
-
-fn Trial.caller(edit self, who: Who) -> Caller {
-  @studio.authenticate(Session { person: who, key: key() }, who, 0s)
-}
-
-fn Trial.join(edit self, who: Who) {
-  @joins += 1
-  _ = @studio.join(person(who), Login { address: who, hello_at: @joins * 1ms }, key(), 0s)
-  @model.sent.retain(sent => sent.speaker != who)
-  @model.ducked_until[who] = 0
-  @model.listens_in_on[who] = none
-  @model.revisions[who] = -1
-  if roles[who] != :broadcast { @model.percents[who] = [0; 3] }
-}
-
-fn Trial.subscribe(edit self, who: Who, revision: Size, percents: [Volume; 3]) {
-  caller = @caller(who)
-  if roles[who] == :broadcast {
-    expect @studio.subscribe(caller, revision, volumes(percents)) fails :not_allowed
-  } else {
-    expect @studio.subscribe(caller, revision, volumes(percents)) == revision
-    @model.percents[who] = percents
-    @model.listens_in_on[who] = none
-    @model.revisions[who] = revision
-  }
-}
-
-fn Trial.listen_in(edit self, who: Who, wearer: Who, revision: Revision = :next) {
-  caller = @caller(who)
-  number = max(@model.revisions[who] + revision.lead, 0)
-  if roles[who] != :producer {
-    expect @studio.listen_in(caller, number, wearer) fails :not_allowed
-  } else if roles[wearer] is :producer | :broadcast {
-    expect @studio.listen_in(caller, number, wearer) fails :no_such_ear
-  } else {
-    if number > @model.revisions[who] {
-      @model.listens_in_on[who] = wearer
-      @model.revisions[who] = number
-    }
-
-    expect @studio.listen_in(caller, number, wearer) == @model.revisions[who]
-  }
-}
-
-fn Trial.set_patch(edit self, who: Who, change: Change, revision: Revision) {
-  Change { person: whose, talk, listen } = change
-  caller = @caller(who)
-  number = @model.patches[whose].revision + revision.lead
-  patch = ModelPatch { revision: number, talk, listen }
-  if roles[who] != :producer {
-    expect @studio.set_patch(caller, whose, patch.real()) fails :not_allowed
-  } else if roles[whose] == :broadcast {
-    expect @studio.set_patch(caller, whose, patch.real()) fails :no_such_patch
-  } else {
-    if revision == :next { @model.patches[whose] = patch }
-    told = @studio.set_patch(caller, whose, patch.real()).patch
-    in_force = @model.patches[whose]
-    expect told.revision == in_force.revision
-    expect told.talk[..3] == in_force.talk and told.listen[..3] == in_force.listen
-  }
-}
-
-fn Studio.try_to_talk(edit self, caller: Caller, number: Size, frame: Frame) -> Refusal? {
-  @talk(caller, number, frame) catch refusal { return refusal }
-  none
-}
-
-fn Trial.talk(edit self, speaker: Who, number: Size, destination: Destination, samples: Samples) {
-  caller = @caller(speaker)
-  frame = Frame { route: destination.route(), samples }
-  if roles[speaker] == :broadcast or (destination is :person(_) and roles[speaker] != :producer) {
-    expect @studio.talk(caller, number, frame) fails :not_allowed
-  } else if destination is :person(host) and roles[host] != :host {
-    expect @studio.talk(caller, number, frame) fails :no_such_host
-  } else {
-    expect @studio.try_to_talk(caller, number, frame)
-      == @model.refusal_of(speaker, number, destination)
-
-    // The model takes a refused frame too, so mixes differ if a refusal ever costs any sound.
-    @model.receive(speaker, number, destination, samples)
-  }
-}
-
-fn Trial.send_burst(edit self, burst: Burst, seed: Int, jump: Jump = :in_step) {
-  for number in burst.numbers(@model.now + jump.size) {
-    @talk(burst.speaker, number, burst.destination(), noise(1000 * seed + number))
-  }
-}
-
-fn Trial.tick(edit self) {
-  mixes = @studio.tick()
-  expect mixes.map(mix => mix.address).sorted() == [0, 1, 2, 3, 4, 5]
-  for mix in mixes {
-    expect mix.samples.map(sample => Int(sample)) == @model.heard_by(mix.address)
-  }
-
-  @model.now += 1
-}
-
-fn noise(seed: Int) -> Samples {
-  var rng = random.new(seed), samples: Samples = [0; 480]
-  for edit sample in samples { sample = i16(rng.below(65_536) - 32_768) }
-  samples
+  for _ in 0..20 { mixes.extend(trial.studio.tick()) }
+  mixes
 }
 
 test "every mix matches the model's" (first_percents: [[Volume; 3]; 6], steps: List<Step>) {
@@ -333,8 +98,6 @@ test "every mix matches the model's" (first_percents: [[Volume; 3]; 6], steps: L
 
   for _ in 0..9 { trial.tick() }
 }
-
-type Traffic = burst(Burst, Jump) | ticks(FewTicks) | rejoin(Producer)
 
 test "however counts jump, refusals and mixes match the model's" (traffic: List<Traffic>) {
   var trial = Trial {}
@@ -408,48 +171,6 @@ test "a host hears both kinds of frame from 127 producers on one tick, in one ex
     hosts_mix = studio.tick().first_where(mix => mix.address == 0)?.samples
     expect hosts_mix == [if tick == 3 { i16(expected) } else { 0 }; 480]
   }
-}
-
-type FewTicks = Int where 0 <= it <= 6
-
-// A burst, how late the server is when it's read, and how many ticks pass before the next.
-data Arrival { burst: Burst, overdue_ticks: FewTicks, ticks_after: FewTicks }
-
-// Returns every tick's mixes when everyone listens at this volume, and only some bursts are sent.
-// Producer 5 listens in on any `wearer`.
-fn mixes_for(
-  arrivals: [Arrival],
-  volume: Volume,
-  wearer: HostOrGuest?,
-  is_sent: fn(Burst) -> Bool,
-) -> List<Mix<u8>> {
-  var trial = Trial {}, mixes = List<Mix<u8>>(), now = first_tick
-  for who in 0..6 {
-    trial.join(u8(who))
-    trial.subscribe(u8(who), 0, [volume; 3])
-  }
-
-  if wearer is some(who) { trial.listen_in(5, who) }
-  for index, arrival in arrivals {
-    burst = arrival.burst
-    if is_sent(burst) {
-      for number in burst.numbers(now) {
-        frame = Frame { route: burst.destination().route(), samples: noise(1000 * index + number) }
-        trial.studio.talk(
-          trial.caller(burst.speaker),
-          number,
-          frame,
-          arrival.overdue_ticks,
-        ) catch :for_other_host {}
-      }
-    }
-
-    for _ in 0..arrival.ticks_after { mixes.extend(trial.studio.tick()) }
-    now += arrival.ticks_after
-  }
-
-  for _ in 0..20 { mixes.extend(trial.studio.tick()) }
-  mixes
 }
 
 test "in any traffic, whoever isn't addressed hears just what they would with no private frames" (

@@ -1,6 +1,6 @@
 // Short ways for tests to write circuits, routes, volumes and frames.
-import ./audio { Circuits, Frame, Route, circuit_count, frame_size }
-import ./mixer { Volume, Volumes }
+import ../audio { Circuits, Frame, Route, circuit_count, frame_size }
+import ../mixer { Volume, Volumes }
 
 pub fn only(numbers: [Int]) -> Circuits {
   var circuits = [false; circuit_count]
