@@ -1,21 +1,22 @@
 // A Trial takes each step in both a real studio and the slow model, and expects them to agree.
 import random
 import ../audio { Frame, Patch, Route, Samples }
-import ./shorthand { on, only, volumes }
 import ../mixer { Volume }
 import ../roster { Person, Roster }
 import ../studio { Caller, Login, Refusal, Session, SessionKey, Studio, session_key_size }
 import ./model { Destination, Model, ModelPatch, Who, first_revision, roles }
+import ./people { ann_id, bob_id, gus_id, pat_id, sam_id }
+import ./shorthand { on, only, volumes }
 
-pub type Producer = Who where it >= 4
-pub type Host = Who where 1 <= it <= 2
-pub type HostOrGuest = Who where 1 <= it <= 3
-pub type Lead = Int where -10 <= it <= 10
-pub type FewFrames = Int where 1 <= it <= 9
+pub type Producer = Who where pat_id <= it <= sam_id
+type Host = Who where ann_id <= it <= bob_id
+pub type HostOrGuest = Who where ann_id <= it <= gus_id
+type FrameLead = Int where -10 <= it <= 10
+type FewFrames = Int where 1 <= it <= 9
 
 // A producer's frames that arrive together, for a host or else on air. Their numbers start `lead`
 // ahead of the clock, so several bursts make losses, repeats and overtaken frames.
-pub data Burst { speaker: Producer, host: Host?, lead: Lead, count: FewFrames }
+pub data Burst { speaker: Producer, host: Host?, lead: FrameLead, count: FewFrames }
 
 pub fn Burst.numbers(self, now: Int) -> List<Int> { List.filled_by(@count, i => now + @lead + i) }
 
@@ -31,11 +32,11 @@ pub table Jump | size: Int {
 }
 
 // How far a request's revision is ahead of the one in force.
-pub table Revision | lead: Int {
-  next             | 1
-  same             | 0
-  older            | -1
-  skipping         | 2
+pub table RevisionLead | size: Int {
+  next                 | 1
+  same                 | 0
+  older                | -1
+  skipping             | 2
 }
 
 pub data Change { person: Who, talk: [Bool; 3], listen: [Bool; 3] }
@@ -75,6 +76,13 @@ pub data Trial {
   joins: Int = 0,
 }
 
+// Everyone starts out joined.
+pub fn Trial.new() -> Trial {
+  var trial = Trial {}
+  for who in 0..6 { trial.join(u8(who)) }
+  trial
+}
+
 pub fn Trial.caller(edit self, who: Who) -> Caller {
   @studio.authenticate(Session { person: who, key: key() }, who, 0s)
 }
@@ -97,34 +105,34 @@ pub fn Trial.subscribe(edit self, who: Who, revision: Size, percents: [Volume; 3
   }
 }
 
-pub fn Trial.listen_in(edit self, who: Who, wearer: Who, revision: Revision = :next) {
+pub fn Trial.listen_in(edit self, who: Who, wearer: Who, lead: RevisionLead = :next) {
   caller = @caller(who)
-  number = max(@model.revisions[who] + revision.lead, 0)
+  revision = max(@model.revisions[who] + lead.size, 0)
   if roles[who] != :producer {
-    expect @studio.listen_in(caller, number, wearer) fails :not_allowed
+    expect @studio.listen_in(caller, revision, wearer) fails :not_allowed
   } else if roles[wearer] is :producer | :broadcast {
-    expect @studio.listen_in(caller, number, wearer) fails :no_such_ear
+    expect @studio.listen_in(caller, revision, wearer) fails :no_such_ear
   } else {
-    if number > @model.revisions[who] {
+    if revision > @model.revisions[who] {
       @model.listens_in_on[who] = wearer
-      @model.revisions[who] = number
+      @model.revisions[who] = revision
     }
 
-    expect @studio.listen_in(caller, number, wearer) == @model.revisions[who]
+    expect @studio.listen_in(caller, revision, wearer) == @model.revisions[who]
   }
 }
 
-pub fn Trial.set_patch(edit self, who: Who, change: Change, revision: Revision) {
+pub fn Trial.set_patch(edit self, who: Who, change: Change, lead: RevisionLead) {
   Change { person: whose, talk, listen } = change
   caller = @caller(who)
-  number = @model.patches[whose].revision + revision.lead
-  patch = ModelPatch { revision: number, talk, listen }
+  revision = @model.patches[whose].revision + lead.size
+  patch = ModelPatch { revision, talk, listen }
   if roles[who] != :producer {
     expect @studio.set_patch(caller, whose, patch.real()) fails :not_allowed
   } else if roles[whose] == :broadcast {
     expect @studio.set_patch(caller, whose, patch.real()) fails :no_such_patch
   } else {
-    if revision == :next { @model.patches[whose] = patch }
+    if lead == :next { @model.patches[whose] = patch }
     told = @studio.set_patch(caller, whose, patch.real()).patch
     in_force = @model.patches[whose]
     expect told.revision == in_force.revision
