@@ -181,15 +181,3 @@ pub proof fn own_voice_is_left_out(ear: Ear, voices: [Voice]) {
   require voices.size <= audio.max_voices
   claim ear.mix(voices) == ear.mix(voices.filter(voice => voice.speaker != ear.owner))
 }
-
-// The broadcast is just what it would be if nobody had talked privately.
-pub proof fn talkback_is_never_broadcast(ear: Ear, voices: [Voice]) {
-  require voices.size <= audio.max_voices, ear.role == :broadcast
-  claim ear.mix(voices) == ear.mix(voices.filter(voice => voice.frame.route is not :private(_)))
-}
-
-// The same goes for everyone but the host who's being talked to.
-pub proof fn talkback_is_not_overheard(ear: Ear, voices: [Voice], host: PersonId) {
-  require voices.size <= audio.max_voices, ear.owner != host
-  claim ear.mix(voices) == ear.mix(voices.filter(voice => voice.frame.route != :private(host)))
-}

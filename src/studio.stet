@@ -1,6 +1,7 @@
 // Who has joined, what each of them may do, and what each hears. Nothing here waits or uses the
 // network.
-part listening, patching, secrecy
+part studio/proofs/listening_in, studio/proofs/own_voice, studio/proofs/patches
+part studio/proofs/replies, studio/proofs/steps, studio/proofs/talkback
 
 import sha256
 import ./audio { Circuits, Frame, Patch, PersonId, Route, Samples, Voice }

@@ -1,4 +1,4 @@
-// Proves what patches let into the mixes that Studio.tick makes. Nothing calls this.
+// Proves what patches let into the mixes that Studio.tick makes.
 part of studio
 
 // Whether a frame is on this circuit, its speaker may talk there, and the listener may listen.
@@ -55,16 +55,6 @@ pub proof fn loudest_allowed_circuit_counts(studio: Studio<u8>, ear: Ear, voice:
         studio.lets_through(voice, ear.owner, c) and ear.volumes[c] == volume
       })
   }
-}
-
-// Whatever the patches are, and whomever a listener follows, the mix that a tick makes for them is
-// just what it would be without the frames that they sent.
-pub proof fn patches_never_return_own_voice(studio: Studio<u8>, ear: Ear, voices: [Voice]) {
-  require voices.size <= audio.max_voices
-
-  spec others = voices.filter(voice => voice.speaker != ear.owner)
-  claim studio.patched_ear(studio.tuned_ear(ear)).mix(studio.patched_voices(voices))
-    == studio.patched_ear(studio.tuned_ear(ear)).mix(studio.patched_voices(others))
 }
 
 // No patch can take a circuit off the broadcast.

@@ -1,5 +1,4 @@
-// Proves what a producer hears when she listens in, and that nobody else's mix changes. Nothing
-// calls this.
+// Proves what a producer hears when she listens in, and that nobody else's mix changes.
 part of studio
 
 // She has the other person's volume for each circuit that both may listen to, and no other volume.
@@ -40,25 +39,6 @@ pub proof fn absent_person_is_silence(studio: Studio<u8>, ear: Ear, voices: [Voi
   claim every sample in studio.patched_ear(studio.tuned_ear(ear)).mix(voices) { sample == 0 }
 }
 
-fn tick_for(edit studio: Studio<u8>, listener: PersonId) -> Samples? {
-  spec voices = (old studio).due_voices()
-  claim every id: PersonId {
-    studio.members.get(id)?.ear.volumes == (old studio).members.get(id)?.ear.volumes
-  }
-
-  claim if (old studio).members.get(listener) is some(before) {
-    ear = studio.members[listener].ear
-    ear.role == before.ear.role
-      and ear.follows == before.ear.follows
-      and ear.duck_ticks_left == before.ear.next_duck_ticks(voices)
-      and result == studio.patched_ear(studio.tuned_ear(ear)).mix(studio.patched_voices(voices))
-  } else {
-    result is none
-  }
-
-  studio.tick().first_where(mix => mix.session.person == listener)?.samples
-}
-
 // In any studio, everyone else is sent the same mix whether or not the caller listens in first.
 pub fn listening_in_changes_no_other_mix(
   take real: Studio<u8>,
@@ -80,16 +60,4 @@ pub fn listening_in_changes_no_other_mix(
   }
 
   are_same
-}
-
-proof fn same_talkback_plays_alike(a: [MemberEntry], b: [MemberEntry]) {
-  require a.size == b.size
-  require every i in 0..a.size {
-    a[i].key == b[i].key and identical(a[i].value.private_frames, b[i].value.private_frames)
-  }
-
-  claim a.filter_map(entry => due_voice(entry.key, entry.value.private_frames))
-    == b.filter_map(entry => due_voice(entry.key, entry.value.private_frames))
-
-  if a.size > 0 { same_talkback_plays_alike(a[..a.size - 1], b[..b.size - 1]) }
 }

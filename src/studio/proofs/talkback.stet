@@ -1,123 +1,16 @@
-// Proves that private talkback changes no reply except to its sender's private frames, and nobody
-// else's mixes over any number of ticks. Nothing calls this.
+// Proves that private talkback changes nobody else's mix, on one tick or over any number of them.
 part of studio
 
-pub type Probe =
-  | join(name: Text, login: Login<u8>, key: SessionKey)
-  | subscribe(session: Session, revision: Size, volumes: Volumes)
-  | listen_in(session: Session, revision: Size, person: PersonId)
-
-type Outcome = welcomed(Session) | subscribed(Size) | refused(Refusal)
-
-fn answer(edit studio: Studio<u8>, probe: Probe, sender: u8, now: Duration) -> Outcome {
-  match probe {
-    :join(name, login, key) => {
-      person = studio.roster.person_named(name) else fail Refusal.bad_token
-      :welcomed(studio.join(person, login, key, now))
-    }
-    :subscribe(session, revision, volumes) =>
-      :subscribed(studio.subscribe(studio.authenticate(session, sender, now), revision, volumes))
-    :listen_in(session, revision, person) =>
-      :subscribed(studio.listen_in(studio.authenticate(session, sender, now), revision, person))
-  }
+// The broadcast is just what it would be if nobody had talked privately.
+pub proof fn talkback_is_never_broadcast(ear: Ear, voices: [Voice]) {
+  require voices.size <= audio.max_voices, ear.role == :broadcast
+  claim ear.mix(voices) == ear.mix(voices.filter(voice => voice.frame.route is not :private(_)))
 }
 
-fn outcome(take studio: Studio<u8>, probe: Probe, sender: u8, now: Duration) -> Outcome {
-  answer(edit studio, probe, sender, now) catch refusal { :refused(refusal) }
-}
-
-// Each of those gets the same answer or refusal, whether or not a frame has been sent.
-pub fn replies_keep_frames_secret(
-  edit studio: Studio<u8>,
-  speaker: Caller,
-  number: Size,
-  secret_frame: Frame,
-  probe: Probe,
-  sender: u8,
-  now: Duration,
-) -> Bool fails nothing {
-  claim result
-
-  before = outcome(studio, probe, sender, now)
-  studio.talk(speaker, number, secret_frame) catch _ {}
-  outcome(studio, probe, sender, now) == before
-}
-
-type PatchOutcome = told(PatchStatus) | refused(Refusal)
-
-// With no patch, this is a get.
-fn patch_outcome(
-  take studio: Studio<u8>,
-  caller: Caller,
-  person: PersonId,
-  patch: Patch?,
-) -> PatchOutcome {
-  :told(match patch {
-    some(given) => studio.set_patch(caller, person, given)
-    none => studio.get_patch(caller, person)
-  }) catch refusal {
-    :refused(refusal)
-  }
-}
-
-// The same goes for setting or getting a patch.
-pub fn patches_keep_frames_secret(
-  edit studio: Studio<u8>,
-  speaker: Caller,
-  number: Size,
-  secret_frame: Frame,
-  caller: Caller,
-  person: PersonId,
-  patch: Patch?,
-) -> Bool fails nothing {
-  claim result
-
-  before = patch_outcome(studio, caller, person, patch)
-  studio.talk(speaker, number, secret_frame) catch _ {}
-  patch_outcome(studio, caller, person, patch) == before
-}
-
-fn talk_refusal(
-  take studio: Studio<u8>,
-  session: Session,
-  number: Size,
-  frame: Frame,
-  sender: u8,
-  now: Duration,
-) -> Refusal? {
-  studio.talk(studio.authenticate(session, sender, now), number, frame) catch refusal {
-    return refusal
-  }
-
-  none
-}
-
-fn is_allowed(refusal: Refusal?) -> Bool { refusal is none | some(:far_behind | :for_other_host) }
-
-// The same goes for another frame, unless it's of the same kind and from the same speaker. Even
-// then, all that can change is whether it's refused for its number.
-pub fn refusals_keep_frames_secret(
-  edit studio: Studio<u8>,
-  speaker: Caller,
-  secret_number: Size,
-  secret_frame: Frame,
-  session: Session,
-  number: Size,
-  frame: Frame,
-  sender: u8,
-  now: Duration,
-) -> Bool fails nothing {
-  claim result
-
-  before = talk_refusal(studio, session, number, frame, sender, now)
-  studio.talk(speaker, secret_number, secret_frame) catch _ {}
-  after = talk_refusal(studio, session, number, frame, sender, now)
-  is_same_kind = (frame.route is :private(_)) == (secret_frame.route is :private(_))
-  if is_same_kind and session.person == speaker.id and is_allowed(before) {
-    is_allowed(after)
-  } else {
-    after == before
-  }
+// The same goes for everyone but the host who's being talked to.
+pub proof fn talkback_is_not_overheard(ear: Ear, voices: [Voice], host: PersonId) {
+  require voices.size <= audio.max_voices, ear.owner != host
+  claim ear.mix(voices) == ear.mix(voices.filter(voice => voice.frame.route != :private(host)))
 }
 
 pub type Event = talk(speaker: Caller, number: Size, frame: Frame, overdue_ticks: Size) | tick
@@ -213,29 +106,6 @@ fn next_mix(edit studio: Studio<u8>, listener: PersonId) -> Samples? {
   }
 
   mixes.first_where(mix => mix.session.person == listener)?.samples
-}
-
-type MemberEntry = MapEntry<PersonId, Member<u8>>
-
-proof fn same_buffers_play_alike(a: [MemberEntry], b: [MemberEntry]) {
-  require a.size == b.size
-  require every i in 0..a.size {
-    a[i].key == b[i].key and identical(a[i].value.circuit_frames, b[i].value.circuit_frames)
-  }
-
-  claim a.filter_map(entry => due_voice(entry.key, entry.value.circuit_frames))
-    == b.filter_map(entry => due_voice(entry.key, entry.value.circuit_frames))
-
-  if a.size > 0 { same_buffers_play_alike(a[..a.size - 1], b[..b.size - 1]) }
-}
-
-proof fn same_volumes_tune_alike(a: Studio<u8>, b: Studio<u8>, ear: Ear) {
-  require identical(a.patches, b.patches)
-  require every id: PersonId {
-    a.members.get(id)?.ear.volumes == b.members.get(id)?.ear.volumes
-  }
-
-  claim identical(a.tuned_ear(ear), b.tuned_ear(ear))
 }
 
 fn tick_in_both(edit real: Studio<u8>, edit quiet: Studio<u8>, listener: PersonId) -> Bool {
