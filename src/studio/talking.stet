@@ -11,11 +11,20 @@ table may_talk(role: Role, route: Route) -> Bool {
   _               | _            => false
 }
 
-// These frames would be dropped as late or repeated, but their sender needs to know.
-fn Member.refusal_of(self, number: Size, route: Route) -> Refusal? {
-  earlier = if route is :private(_) { @private_frames } else { @circuit_frames }
-  if earlier.is_far_behind(number) { return :far_behind }
-  rival = try earlier.waiting.get(number)
+fn Member.buffer_for(self, route: Route) -> edit jitter.Buffer {
+  if route is :private(_) { @private_frames } else { @circuit_frames }
+}
+
+// Every reason to refuse a frame, in the protocol's order.
+fn Studio.refusal_of(self, speaker: Caller, number: Size, route: Route) -> Refusal? {
+  member = @member(speaker)
+  if not may_talk(member.ear.role, route) { return :not_allowed }
+  if route is :private(host) and @members.get(host)?.ear.role != :host { return :no_such_host }
+
+  // The buffer would drop these as late or repeated, but their sender needs to know.
+  buffer = member.buffer_for(route)
+  if buffer.is_far_behind(number) { return :far_behind }
+  rival = try buffer.waiting.get(number)
   if route is :private(_) and rival.route != route { :for_other_host } else { none }
 }
 
@@ -75,19 +84,9 @@ pub fn Studio.talk(edit self, caller: Caller, number: Size, frame: Frame, overdu
     }
   }
 
-  if not may_talk(@member(caller).ear.role, frame.route) { fail Refusal.not_allowed }
-  if frame.route is :private(host) and @members.get(host)?.ear.role != :host {
-    fail Refusal.no_such_host
-  }
+  if @refusal_of(caller, number, frame.route) is some(refusal) { fail refusal }
 
-  if @member(caller).refusal_of(number, frame.route) is some(refusal) { fail refusal }
-
-  match frame.route {
-    :circuits(_) => {
-      // A frame with no circuit left is queued too, so that it sets the timing and uses its number.
-      limited = frame.limited_to(@talk_circuits(caller.id))
-      @member(caller).circuit_frames.add(number, limited, overdue_ticks)
-    }
-    :private(_) => @member(caller).private_frames.add(number, frame, overdue_ticks)
-  }
+  // A frame with no circuit left is queued too, so that it sets the timing and uses its number.
+  limited = frame.limited_to(@talk_circuits(caller.id))
+  @member(caller).buffer_for(frame.route).add(number, limited, overdue_ticks)
 }
