@@ -1,10 +1,20 @@
 // What a member has chosen to hear: circuits at their own volumes, or someone else's earpiece.
 part of studio
 
-// Returns the revision that's in force, unless this one is higher.
-fn Member.overtaking_revision(self, revision: Size) -> Size? {
-  current = try @subscription_revision
-  if current >= revision { current } else { none }
+type Choice = own(Volumes) | same_as(PersonId)
+
+// A choice that's repeated or overtaken changes nothing. Returns the revision that's now in force.
+fn Member.choose(edit self, revision: Size, choice: Choice) -> Size {
+  proved require choice is :own(_) or @ear.role == :producer
+
+  if @subscription_revision is some(in_force) and revision <= in_force { return in_force }
+  match choice {
+    :own(volumes) => @ear.subscribe(volumes)
+    :same_as(person) => @ear.listen_in(person)
+  }
+
+  @subscription_revision = revision
+  revision
 }
 
 // Replaces all of the caller's volumes and ends any listening in, unless a later revision has
@@ -25,11 +35,7 @@ pub fn Studio.subscribe(edit self, caller: Caller, revision: Size, volumes: Volu
 
   edit member = @member(caller)
   if member.ear.role == :broadcast { fail Refusal.not_allowed }
-  if member.overtaking_revision(revision) is some(current) { return current }
-
-  member.ear.subscribe(volumes)
-  member.subscription_revision = revision
-  revision
+  member.choose(revision, :own(volumes))
 }
 
 // Takes the place of a subscribe, and likewise returns the revision that's now in force.
@@ -52,13 +58,8 @@ pub fn Studio.listen_in(edit self, caller: Caller, revision: Size, person: Perso
       and identical(member, Member { ..before, ear: member.ear, subscription_revision: result })
   }
 
-  if @member(caller).ear.role != :producer { fail Refusal.not_allowed }
-  if not @roster.is_host_or_guest(person) { fail Refusal.no_such_ear }
-
   edit member = @member(caller)
-  if member.overtaking_revision(revision) is some(current) { return current }
-
-  member.ear.listen_in(person)
-  member.subscription_revision = revision
-  revision
+  if member.ear.role != :producer { fail Refusal.not_allowed }
+  if not @roster.is_host_or_guest(person) { fail Refusal.no_such_ear }
+  member.choose(revision, :same_as(person))
 }
