@@ -18,6 +18,10 @@ spec fn due_voice(speaker: PersonId, buffer: jitter.Buffer) -> Voice? {
   buffer.due_frame().map(frame => Voice { speaker, frame })
 }
 
+// The ear that a member's mix is made with, after any listening in and then their own patch. The
+// code works this out for itself, so that one slip can't change both.
+spec fn Studio.effective_ear(self, ear: Ear) -> Ear { @patched_ear(@tuned_ear(ear)) }
+
 spec fn Studio.patched_voices(self, voices: [Voice]) -> [Voice] {
   voices.map(voice => @patched_voice(voice))
 }
@@ -30,8 +34,7 @@ pub fn Studio.tick<Address: Plain>(edit self) -> List<Mix<Address>> {
     @members.get(mix.session.person) is some(member)
       and identical(mix.address, member.login.address)
       and mix.session.key == member.key
-      and mix.samples
-        == @patched_ear(@tuned_ear(member.ear)).mix(@patched_voices((old self).due_voices()))
+      and mix.samples == @effective_ear(member.ear).mix(@patched_voices((old self).due_voices()))
   }
 
   // Those same frames decide who's ducked.

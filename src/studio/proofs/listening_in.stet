@@ -9,7 +9,7 @@ pub proof fn listener_has_their_volumes(studio: Studio<u8>, ear: Ear, person: Pe
       and studio.patches.get(person) is some(theirs)
       and studio.members.get(person) is some(followed) {
     every c in 0..32 {
-      studio.patched_ear(studio.tuned_ear(ear)).volumes[c]
+      studio.effective_ear(ear).volumes[c]
         == if hers.listen[c] and theirs.listen[c] { followed.ear.volumes[c] } else { 0 }
     }
   }
@@ -28,15 +28,26 @@ pub proof fn listener_hears_their_mix(studio: Studio<u8>, ear: Ear, theirs: Ear,
 
   spec public =
     voices.filter(voice => voice.speaker != ear.owner and voice.frame.route is :circuits(_))
-  claim studio.patched_ear(studio.tuned_ear(ear)).mix(voices)
-    == studio.patched_ear(studio.tuned_ear(theirs)).mix(public)
+  claim studio.effective_ear(ear).mix(voices) == studio.effective_ear(theirs).mix(public)
+
+  same_volumes_mix_alike(studio.effective_ear(ear), studio.effective_ear(theirs), voices)
+}
+
+proof fn same_volumes_mix_alike(hers: Ear, theirs: Ear, voices: [Voice]) {
+  require voices.size <= audio.max_voices
+  require hers.follows == theirs.owner and theirs.follows is none and theirs.duck_ticks_left == 0
+  require every c in 0..32 { hers.volumes[c] == theirs.volumes[c] }
+
+  spec public =
+    voices.filter(voice => voice.speaker != hers.owner and voice.frame.route is :circuits(_))
+  claim hers.mix(voices) == theirs.mix(public)
 }
 
 pub proof fn absent_person_is_silence(studio: Studio<u8>, ear: Ear, voices: [Voice]) {
   require voices.size <= audio.max_voices
   require ear.follows is some(person) and not studio.members.has(person)
 
-  claim every sample in studio.patched_ear(studio.tuned_ear(ear)).mix(voices) { sample == 0 }
+  claim every sample in studio.effective_ear(ear).mix(voices) { sample == 0 }
 }
 
 // In any studio, everyone else is sent the same mix whether or not the caller listens in first.

@@ -7,6 +7,6 @@ pub proof fn patches_never_return_own_voice(studio: Studio<u8>, ear: Ear, voices
   require voices.size <= audio.max_voices
 
   spec others = voices.filter(voice => voice.speaker != ear.owner)
-  claim studio.patched_ear(studio.tuned_ear(ear)).mix(studio.patched_voices(voices))
-    == studio.patched_ear(studio.tuned_ear(ear)).mix(studio.patched_voices(others))
+  claim studio.effective_ear(ear).mix(studio.patched_voices(voices))
+    == studio.effective_ear(ear).mix(studio.patched_voices(others))
 }

@@ -12,7 +12,7 @@ fn tick_for(edit studio: Studio<u8>, listener: PersonId) -> Samples? {
     ear.role == before.ear.role
       and ear.follows == before.ear.follows
       and ear.duck_ticks_left == before.ear.next_duck_ticks(voices)
-      and result == studio.patched_ear(studio.tuned_ear(ear)).mix(studio.patched_voices(voices))
+      and result == studio.effective_ear(ear).mix(studio.patched_voices(voices))
   } else {
     result is none
   }

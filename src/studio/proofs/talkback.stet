@@ -84,7 +84,7 @@ fn next_mix(edit studio: Studio<u8>, listener: PersonId) -> Samples? {
   claim if (old studio).members.get(listener) is some(before) {
     ear = studio.members[listener].ear
     ear.duck_ticks_left == before.ear.next_duck_ticks(voices)
-      and result == studio.patched_ear(studio.tuned_ear(ear)).mix(studio.patched_voices(voices))
+      and result == studio.effective_ear(ear).mix(studio.patched_voices(voices))
   } else {
     result is none
   }
@@ -98,11 +98,7 @@ fn next_mix(edit studio: Studio<u8>, listener: PersonId) -> Samples? {
     spec patched = studio.patched_voices(voices)
     prove studio.patched_voices(talkback) == talkback
     prove studio.patched_voices(voices + talkback) == patched + talkback
-    proof talkback_for_others_adds_nothing(
-      studio.patched_ear(studio.tuned_ear(member.ear)),
-      patched,
-      talkback,
-    )
+    proof talkback_for_others_adds_nothing(studio.effective_ear(member.ear), patched, talkback)
   }
 
   mixes.first_where(mix => mix.session.person == listener)?.samples
