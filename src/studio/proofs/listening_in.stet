@@ -63,9 +63,9 @@ pub fn listening_in_changes_no_other_mix(
 
   var untouched = copy real
   _ = real.listen_in(caller, revision, person) catch _ {}
-  proof same_talkback_plays_alike(real.members.entry_list(), untouched.members.entry_list())
+  proof same_buffers_play_alike(real.members.entry_list(), untouched.members.entry_list(), :private)
   prove identical(real.due_voices(), untouched.due_voices())
-  are_same = tick_for(edit real, other) == tick_for(edit untouched, other)
+  are_same = next_mix(edit real, other) == next_mix(edit untouched, other)
   if real.members.get(other) is some(member) {
     proof same_volumes_tune_alike(real, untouched, member.ear)
   }

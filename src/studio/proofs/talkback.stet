@@ -15,14 +15,6 @@ pub proof fn talkback_is_not_overheard(ear: Ear, voices: [Voice], host: PersonId
 
 pub type Event = talk(speaker: Caller, number: Size, frame: Frame, overdue_ticks: Size) | tick
 
-spec fn Studio.has_no_talkback_for(self, listener: PersonId) -> Bool {
-  every _, member in @members {
-    every frame: Frame {
-      if member.private_frames.holds(frame) { frame.route != :private(listener) }
-    }
-  }
-}
-
 // Whether two studios agree on everything that this listener will hear.
 spec fn sound_alike(a: Studio<u8>, b: Studio<u8>, listener: PersonId) -> Bool {
   a.members.keys() == b.members.keys()
@@ -68,40 +60,23 @@ proof fn talkback_for_others_adds_nothing(ear: Ear, voices: [Voice], talkback: [
   claim ear.mix(voices + talkback) == ear.mix(voices)
 }
 
-fn next_mix(edit studio: Studio<u8>, listener: PersonId) -> Samples? {
-  proved require studio.has_no_talkback_for(listener)
-  spec voices = (old studio).due_circuit_voices()
-  claim studio.has_no_talkback_for(listener)
-  claim studio.members.keys() == (old studio).members.keys()
-  claim every id, before in (old studio).members {
-    studio.members.get(id) is some(member)
-      and identical(member.circuit_frames, before.circuit_frames.after_play())
-      and member.ear.role == before.ear.role
-      and member.ear.volumes == before.ear.volumes
-      and member.ear.follows == before.ear.follows
-  }
+proof fn only_circuits_are_heard(studio: Studio<u8>, ear: Ear) {
+  require studio.has_no_talkback_for(ear.owner)
 
-  claim if (old studio).members.get(listener) is some(before) {
-    ear = studio.members[listener].ear
-    ear.duck_ticks_left == before.ear.next_duck_ticks(voices)
-      and result == studio.effective_ear(ear).mix(studio.patched_voices(voices))
-  } else {
-    result is none
-  }
-
+  spec voices = studio.due_circuit_voices()
   spec talkback = studio.due_private_voices()
-  prove are_private_for_others(talkback, listener)
-  mixes = studio.tick()
-  prove voices.size + talkback.size <= audio.max_voices
-  if studio.members.get(listener) is some(member) {
-    proof talkback_for_others_adds_nothing((old studio).members[listener].ear, voices, talkback)
-    spec patched = studio.patched_voices(voices)
-    prove studio.patched_voices(talkback) == talkback
-    prove studio.patched_voices(voices + talkback) == patched + talkback
-    proof talkback_for_others_adds_nothing(studio.effective_ear(member.ear), patched, talkback)
-  }
+  claim ear.next_duck_ticks(studio.due_voices()) == ear.next_duck_ticks(voices)
+  claim ear.mix(studio.patched_voices(studio.due_voices()))
+    == ear.mix(studio.patched_voices(voices))
 
-  mixes.first_where(mix => mix.session.person == listener)?.samples
+  pigeonhole_in_range(studio.members.keys(), id => Int(id), 0, audio.max_people)
+  prove are_private_for_others(talkback, ear.owner)
+  prove voices.size + talkback.size <= audio.max_voices
+  talkback_for_others_adds_nothing(ear, voices, talkback)
+  spec patched = studio.patched_voices(voices)
+  prove studio.patched_voices(talkback) == talkback
+  prove studio.patched_voices(voices + talkback) == patched + talkback
+  talkback_for_others_adds_nothing(ear, patched, talkback)
 }
 
 fn tick_in_both(edit real: Studio<u8>, edit quiet: Studio<u8>, listener: PersonId) -> Bool {
@@ -109,11 +84,16 @@ fn tick_in_both(edit real: Studio<u8>, edit quiet: Studio<u8>, listener: PersonI
   claim sound_alike(real, quiet, listener)
   claim result
 
-  proof same_buffers_play_alike(real.members.entry_list(), quiet.members.entry_list())
+  proof same_buffers_play_alike(real.members.entry_list(), quiet.members.entry_list(), :circuit)
   prove identical(real.due_circuit_voices(), quiet.due_circuit_voices())
   are_same = next_mix(edit real, listener) == next_mix(edit quiet, listener)
   if real.members.get(listener) is some(member) {
+    // The listener is ducked alike in both, and then has the same mix.
+    proof only_circuits_are_heard(old real, (old real).members[listener].ear)
+    proof only_circuits_are_heard(old quiet, (old quiet).members[listener].ear)
     proof same_volumes_tune_alike(real, quiet, member.ear)
+    proof only_circuits_are_heard(old real, real.effective_ear(member.ear))
+    proof only_circuits_are_heard(old quiet, quiet.effective_ear(member.ear))
   }
 
   are_same
