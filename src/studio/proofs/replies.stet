@@ -1,31 +1,57 @@
 // Proves that private talkback changes no reply, except to its sender's private frames.
 part of studio
 
-pub type Probe =
-  | join(name: Text, login: Login<u8>, key: SessionKey)
-  | subscribe(session: Session, revision: Size, volumes: Volumes)
-  | listen_in(session: Session, revision: Size, person: PersonId)
+import ../../wire { Command, Reply }
 
-type Outcome = welcomed(Session) | subscribed(Size) | refused(Refusal)
+// Any request but a hello, which the studio never sees. A join's token and cookie have been
+// checked.
+pub type Probe = join(name: Text, login: Login<u8>, key: SessionKey) | command(Session, Command)
 
-fn answer(edit studio: Studio<u8>, probe: Probe, sender: u8, now: Duration) -> Outcome {
+// This makes the calls that Server.answer does.
+fn answer(edit studio: Studio<u8>, probe: Probe, sender: u8, now: Duration) -> Reply? {
   match probe {
     :join(name, login, key) => {
       person = studio.roster.person_named(name) else fail Refusal.bad_token
-      :welcomed(studio.join(person, login, key, now))
+      :welcome(studio.join(person, login, key, now))
     }
-    :subscribe(session, revision, volumes) =>
-      :subscribed(studio.subscribe(studio.authenticate(session, sender, now), revision, volumes))
-    :listen_in(session, revision, person) =>
-      :subscribed(studio.listen_in(studio.authenticate(session, sender, now), revision, person))
+    :command(session, command) => {
+      caller = studio.authenticate(session, sender, now)
+      obey(edit studio, caller, command)
+    }
   }
 }
 
-fn outcome(take studio: Studio<u8>, probe: Probe, sender: u8, now: Duration) -> Outcome {
+fn obey(edit studio: Studio<u8>, caller: Caller, command: Command) -> Reply? {
+  match command {
+    :keep_alive => {}
+    :leave => studio.leave(caller)
+    :talk(number, frame) => studio.talk(caller, number, frame)
+    :subscribe(revision, volumes) => return :subscribed(studio.subscribe(caller, revision, volumes))
+    :listen_in(revision, person) => return :subscribed(studio.listen_in(caller, revision, person))
+    :set_patch(person, patch) => return :patch(studio.set_patch(caller, person, patch))
+    :get_patch(person) => return :patch(studio.get_patch(caller, person))
+  }
+
+  none
+}
+
+fn reply_to(take studio: Studio<u8>, probe: Probe, sender: u8, now: Duration) -> Reply? {
   answer(edit studio, probe, sender, now) catch refusal { :refused(refusal) }
 }
 
-// Each of those gets the same answer or refusal, whether or not a frame has been sent.
+// Whether this is a frame from the same speaker, and of the same kind.
+fn Probe.shares_buffer_with(self, speaker: Caller, other: Frame) -> Bool {
+  self is :command(session, :talk(_, frame))
+    and session.person == speaker.id
+    and (frame.route is :private(_)) == (other.route is :private(_))
+}
+
+fn is_taken_or_refused_for_its_number(reply: Reply?) -> Bool {
+  reply is none | some(:refused(:far_behind | :for_other_host))
+}
+
+// The next request gets the same reply whether or not a frame has been sent, unless it's another
+// frame of that kind from that speaker. Even then, all that can change is refusal 9 or 10.
 pub fn replies_keep_frames_secret(
   edit studio: Studio<u8>,
   speaker: Caller,
@@ -37,83 +63,12 @@ pub fn replies_keep_frames_secret(
 ) -> Bool fails nothing {
   claim result
 
-  before = outcome(studio, probe, sender, now)
+  before = reply_to(studio, probe, sender, now)
   studio.talk(speaker, number, secret_frame) catch _ {}
-  outcome(studio, probe, sender, now) == before
-}
-
-type PatchOutcome = told(PatchStatus) | refused(Refusal)
-
-// With no patch, this is a get.
-fn patch_outcome(
-  take studio: Studio<u8>,
-  caller: Caller,
-  person: PersonId,
-  patch: Patch?,
-) -> PatchOutcome {
-  :told(match patch {
-    some(given) => studio.set_patch(caller, person, given)
-    none => studio.get_patch(caller, person)
-  }) catch refusal {
-    :refused(refusal)
-  }
-}
-
-// The same goes for setting or getting a patch.
-pub fn patches_keep_frames_secret(
-  edit studio: Studio<u8>,
-  speaker: Caller,
-  number: Size,
-  secret_frame: Frame,
-  caller: Caller,
-  person: PersonId,
-  patch: Patch?,
-) -> Bool fails nothing {
-  claim result
-
-  before = patch_outcome(studio, caller, person, patch)
-  studio.talk(speaker, number, secret_frame) catch _ {}
-  patch_outcome(studio, caller, person, patch) == before
-}
-
-fn talk_refusal(
-  take studio: Studio<u8>,
-  session: Session,
-  number: Size,
-  frame: Frame,
-  sender: u8,
-  now: Duration,
-) -> Refusal? {
-  studio.talk(studio.authenticate(session, sender, now), number, frame) catch refusal {
-    return refusal
-  }
-
-  none
-}
-
-fn is_allowed(refusal: Refusal?) -> Bool { refusal is none | some(:far_behind | :for_other_host) }
-
-// The same goes for another frame, unless it's of the same kind and from the same speaker. Even
-// then, all that can change is whether it's refused for its number.
-pub fn refusals_keep_frames_secret(
-  edit studio: Studio<u8>,
-  speaker: Caller,
-  secret_number: Size,
-  secret_frame: Frame,
-  session: Session,
-  number: Size,
-  frame: Frame,
-  sender: u8,
-  now: Duration,
-) -> Bool fails nothing {
-  claim result
-
-  before = talk_refusal(studio, session, number, frame, sender, now)
-  studio.talk(speaker, secret_number, secret_frame) catch _ {}
-  after = talk_refusal(studio, session, number, frame, sender, now)
-  is_same_kind = (frame.route is :private(_)) == (secret_frame.route is :private(_))
-  if is_same_kind and session.person == speaker.id and is_allowed(before) {
-    is_allowed(after)
+  after = reply_to(studio, probe, sender, now)
+  if probe.shares_buffer_with(speaker, secret_frame)
+      and is_taken_or_refused_for_its_number(before) {
+    is_taken_or_refused_for_its_number(after)
   } else {
     after == before
   }
