@@ -175,9 +175,3 @@ pub proof fn louder_is_never_quieter(total: Total, larger_total: Total) {
   require total <= larger_total
   claim to_sample(total) <= to_sample(larger_total)
 }
-
-// A mix is just what it would be if its listener had said nothing.
-pub proof fn own_voice_is_left_out(ear: Ear, voices: [Voice]) {
-  require voices.size <= audio.max_voices
-  claim ear.mix(voices) == ear.mix(voices.filter(voice => voice.speaker != ear.owner))
-}

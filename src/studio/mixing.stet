@@ -28,8 +28,10 @@ spec fn Studio.patched_voices(self, voices: [Voice]) -> [Voice] {
 
 // Plays everyone's next frame of each kind, and returns a mix for every member.
 pub fn Studio.tick<Address: Plain>(edit self) -> List<Mix<Address>> {
+  // Each member gets one mix.
+  claim result.map(mix => mix.session.person) == (old @members).keys()
+
   // Each member's address is sent what their own ear and patch make of the frames that were due.
-  claim result.size == @members.size
   claim every mix in result {
     @members.get(mix.session.person) is some(member)
       and identical(mix.address, member.login.address)
@@ -43,7 +45,7 @@ pub fn Studio.tick<Address: Plain>(edit self) -> List<Mix<Address>> {
       and member.ear.duck_ticks_left == before.ear.next_duck_ticks((old self).due_voices())
   }
 
-  // Nobody goes without a mix, every buffer moves on by one tick, and no subscription changes.
+  // No session ends, every buffer moves on by one tick, and no subscription changes.
   claim every id, before in old @members {
     @members.get(id) is some(member)
       and identical(member, Member {
@@ -55,8 +57,6 @@ pub fn Studio.tick<Address: Plain>(edit self) -> List<Mix<Address>> {
       and member.ear.volumes == before.ear.volumes
       and member.ear.follows == before.ear.follows
   }
-
-  claim result.map(mix => mix.session.person) == (old @members).keys()
 
   voices = @play_frames()
   for _, edit member in @members { member.ear.update_ducking(voices) }

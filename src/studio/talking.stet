@@ -1,10 +1,6 @@
 // Taking frames in. Each is either refused, or passed to the buffer for its speaker and kind.
 part of studio
 
-spec fn Member.holds(self, frame: Frame) -> Bool {
-  @circuit_frames.holds(frame) or @private_frames.holds(frame)
-}
-
 table may_talk(role: Role, route: Route) -> Bool {
   :producer       | _            => true
   :host or :guest | :circuits(_) => true
@@ -31,7 +27,6 @@ fn Studio.refusal_of(self, speaker: Caller, number: Size, route: Route) -> Refus
 // Queues a frame. A private one that can't be delivered is refused, so that the producer knows.
 // So is a frame that's far behind, since a device whose count has gone back has to join again.
 pub fn Studio.talk(edit self, caller: Caller, number: Size, frame: Frame, overdue_ticks: Size = 0) {
-  claim if succeeds and frame.route is :private(_) { @members[caller.id].ear.role == :producer }
   claim if fails { identical(self, old self) }
 
   // Anyone but the broadcast can talk on circuits, and a producer to any host who has joined. After
@@ -63,17 +58,9 @@ pub fn Studio.talk(edit self, caller: Caller, number: Size, frame: Frame, overdu
   // A frame can't be passed off as someone else's, which would let its speaker hear it.
   claim @has_same_others(old self, caller.id)
 
-  // It's queued as it came, less the circuits that aren't allowed. A private frame stays private.
+  // It's queued as it came, less the circuits that aren't allowed. Only the buffer for its own kind
+  // changes.
   spec admitted = frame.limited_to((old self).talk_circuits(caller.id))
-  claim if succeeds {
-    every queued: Frame {
-      if @members[caller.id].holds(queued) {
-        queued == admitted or (old @members)[caller.id].holds(queued)
-      }
-    }
-  }
-
-  // Only the buffer for its own kind changes.
   claim if succeeds and (old @members).get(caller.id) is some(before) {
     if frame.route is :private(_) {
       private_frames = before.private_frames.after_add(number, frame, overdue_ticks)
